@@ -1,0 +1,32 @@
+# Notes
+
+## Open questions
+- **Is there one keeper?** We allow several, so that the lab can go on while one is away. Keepers also manage the accounts, and there's no role above theirs.
+- **May a timing be added to a setup that has been replaced?** We say yes, since people type in yesterday's results. The form warns them.
+- **Which chain is used when several are equally short?** The one whose thinnest median rests on the most timings. If that ties too, newer setups are preferred.
+- **What if the keeper records a change late?** Timings that were entered meanwhile stay with the setup that their authors selected. The keeper can withdraw them, and their authors can enter them again.
+- **Is there one benchmark?** We assume so. A timing doesn't say which test was run.
+
+## Rules that always hold
+Who may do what:
+- A visitor sees nothing of the lab, and nobody joins without a keeper's invitation.
+- Everyone who is signed in sees every machine, setup, build and timing, and can add builds and timings.
+- Only a keeper starts a new setup, or adds, edits or retires a machine.
+- Only a keeper sees email addresses, invites people, gives roles or disables an account.
+- Nobody records a timing, a build or a setup in someone else's name.
+- Only its author or a keeper withdraws or restores a timing, or edits a build.
+
+The log:
+- A timing always stays with the setup that its author selected, even if a new one starts while they type.
+- A timing's value, build and author never change, and it's never erased. A wrong one is withdrawn.
+- A setup stays with its machine, and is never erased. Only its description can be corrected.
+- Every timing is of a build and on a setup that exist.
+
+Comparisons:
+- Timings from different setups are never compared directly. Each ratio is of two medians from one setup.
+- A comparison uses a shortest chain, and finds one whenever there is one.
+- A build's figure on a setup is the median of its timings there, leaving out those that are withdrawn.
+- Asking about two builds the other way round uses the same chain, backward.
+- A suggested measurement can be taken today, and taking it bridges the gap.
+
+## Other rules
