@@ -1,6 +1,6 @@
 // Joining, signing in, and a user's own account.
-import calls
-import server/backend { Password, Session, User }
+import calls { Edit }
+import server/backend { Password, Session, Tx, User }
 import ../share/joining { anyone_may_join }
 import ./access
 import ./account_mail
@@ -11,6 +11,12 @@ pub type UserName = state.UserName
 pub fn name_of(db: State, user_id: Str) -> Text { db.names.get(user_id) else "" }
 
 export query my_name(user: User, db: State) -> Text { name_of(db, user.id) }
+
+export mutation rename(edit db: State, edit tx: Tx, name: Edit<UserName>) -> UserName {
+  new_name = name.over(db.names.get(tx.user_id) else panic("every account has a name"))
+  db.names.put(tx.user_id, new_name)
+  new_name
+}
 
 export query is_keeper(user: User) -> Bool { access.is_keeper(user) }
 

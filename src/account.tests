@@ -80,3 +80,13 @@ test "nobody joins without the code that was mailed to their address" with scena
     expect anonymous().send(Server.account.sign_in("bo@example.com", "a-password")) fails _
   })
 }
+
+test "someone changes the name that others see" with scenarios, test_tabs {
+  play(() => {
+    keeper = signed_in("keeper")
+    tab = keeper.open_tab("/account")
+    tab.type("Your name", "Kim")
+    tab.click("Change name")
+    expect keeper.send(Server.account.my_name()) == "Kim"
+  })
+}

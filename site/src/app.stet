@@ -1,6 +1,7 @@
 // The page. Each screen is a view with an address. To add one, write it in a file of its own and
 // import that file here.
 import calls { CallError }
+import icons { Icon }
 import site
 import ./layout { Layout }
 import ./account_screen
@@ -17,9 +18,24 @@ const config = site.Config {}
 view ErrorPage(error: CallError) at else in Layout {
   // If a session has just ended, the layout is already offering a sign-in.
   if error.kind is :signed_out and not Server.session_ended {
-    <SignInForm/>
+    <Welcome/>
   } else {
-    <h1>{error.message}</h1>
-    <a href="/">"Back to the lab"</a>
+    <main class="flow narrow">
+      <h1>{error.message}</h1>
+      <a href="/">"Back to the lab"</a>
+    </main>
   }
+}
+
+view Welcome() {
+  <main class="welcome columns">
+    <div class="pitch stack">
+      <Icon name={icons.scale}/>
+      <h1>"Comparing Like With Like"</h1>
+      <p class="muted">
+        "Is the build faster, or is the machine? This is the lab's speed test log, where builds are only compared through timings from the same setup."
+      </p>
+    </div>
+    <SignInForm/>
+  </main>
 }

@@ -1,15 +1,14 @@
 // The lab's machines.
 import ../../src/account
 import ../../src/machines
-import ./layout { Field, Layout }
+import ./layout { Field, Shell }
 
-view MachinesScreen() at "/" in Layout {
+view MachinesScreen() at "/" in Shell {
   live listed = await Server.machines.list()
   live is_keeper = await Server.account.is_keeper()
 
   <header>
     <h1>"Machines"</h1>
-    <button on.click={Server.sign_out("/")}>"Sign out"</button>
   </header>
   <ul class="list">
     for machine in @listed { <li>{machine.name}</li> }
