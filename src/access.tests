@@ -35,7 +35,7 @@ const not_for_visitors = """
 
 const not_for_developers = """
   /_calls/* except /_calls/account/* /_calls/reset/* /_calls/session /_calls/sign_out
-  /_calls/machines/list
+  /_calls/machines/list /_calls/machines/one
   """
 
 // This is called for each of two users, on one server.
@@ -46,7 +46,10 @@ fn set_up_users(name: Str) -> Customer {
   Customer {
     people: [copy developer],
     staff: [keeper],
-    staff_only: ["/_calls/people/*", "/_calls/machines/add"],
+    staff_only: [
+      "/_calls/people/*", "/_calls/setups/*", "/_calls/machines/add", "/_calls/machines/rename",
+      "/_calls/machines/set_retired",
+    ],
     refused: [(leaver, not_for_visitors), (developer, not_for_developers)],
   }
 }

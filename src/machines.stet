@@ -1,22 +1,55 @@
 // The lab's test machines.
-import calls
+import calls { Edit }
 import unicode
-import server/backend { Staff, User }
-import ../share/values { MachineId, Name }
+import server/backend { Staff, Tx, User }
+import ../share/values { Description, MachineId, Name }
 import ./access
-import ./state { State }
+import ./setups { ShownSetup }
+import ./state { Machine, State }
 
-pub data ListedMachine { key id: MachineId, name: Text }
+// The newest setup is first.
+pub data ShownMachine { key id: MachineId, name: Name, is_retired: Bool, setups: List<ShownSetup> }
 
-export query list(user: User, db: State) -> List<ListedMachine> {
-  access.machines(db, user).map(((id, machine)) => ListedMachine { id, name: machine.name })
+fn shown(db: State, user: User, id: MachineId) -> ShownMachine {
+  Machine { name, is_retired } = access.machine(db, user, id)
+  history = access.setups_of(db, user, id).reversed().map(setup => setups.shown(db, user, setup))
+  ShownMachine { id, name, is_retired, setups: history }
 }
 
-export mutation add(_keeper: Staff, edit db: State, name: Name) -> MachineId {
+export query list(user: User, db: State) -> List<ShownMachine> {
+  machines = access.machine_ids(db, user).map(id => shown(db, user, id))
+  machines.sorted_by(machine => (machine.is_retired, unicode.name_key(machine.name)))
+}
+
+export query one(user: User, db: State, id: MachineId) -> ShownMachine { shown(db, user, id) }
+
+// A machine begins with its first setup, so it's never without one.
+export mutation add(
+  _keeper: Staff,
+  edit db: State,
+  edit tx: Tx,
+  name: Name,
+  description: Description,
+) -> MachineId {
   id = MachineId(db.machines.size() + 1)
   check_name_is_free(db, id, name)
-  db.machines.insert(id, state.Machine { name })
+  db.machines.insert(id, Machine { name })
+  _ = setups.begin(edit db, tx, id, description)
   id
+}
+
+export mutation rename(keeper: Staff, edit db: State, id: MachineId, name: Edit<Name>) -> Name {
+  var machine = access.machine(db, User.of_staff(keeper), id)
+  machine.name = name.over(machine.name)
+  check_name_is_free(db, id, machine.name)
+  db.machines.put(id, machine)
+  machine.name
+}
+
+// A retired machine's timings still count, but nobody is advised to measure on it.
+export mutation set_retired(keeper: Staff, edit db: State, id: MachineId, is_retired: Bool) {
+  machine = access.machine(db, User.of_staff(keeper), id)
+  db.machines.put(id, Machine { ..machine, is_retired })
 }
 
 fn check_name_is_free(db: State, id: MachineId, name: Str) {

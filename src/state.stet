@@ -3,7 +3,7 @@ import unicode
 import server/members
 import server/saved_state { Tx }
 import server/store
-import ../share/values { MachineId, Name }
+import ../share/values { Description, MachineId, Name, SetupId }
 import ./roles { Role }
 
 pub type UserName = Text
@@ -19,10 +19,27 @@ pub MachineIndexes is store.Indexes<MachineId, Machine> {
   }
 }
 
+// `number` counts a machine's setups from 1. The one with the highest number is how it's set up
+// now.
+pub data Setup {
+  machine_id: MachineId,
+  number: Int,
+  description: Description,
+  keeper_id: Text,
+  started_at: Moment,
+}
+
+pub data SetupIndexes { machine: store.Index<MachineId> }
+
+pub SetupIndexes is store.Indexes<SetupId, Setup> {
+  fn add_keys(edit self, _id: SetupId, setup: Setup) { @machine.add(setup.machine_id) }
+}
+
 pub type State {
   // By user id. Others are shown these, and not email addresses.
   pub names: store.Table<Text, UserName> = store.Table(),
   pub machines: store.Table<MachineId, Machine, store.InMemory, MachineIndexes> = store.Table(),
+  pub setups: store.Table<SetupId, Setup, store.InMemory, SetupIndexes> = store.Table(),
 }
 
 pub State is store.Tables
@@ -45,7 +62,7 @@ pub State is saved_state.Stored {
 
   // These are tested after every change, and proved for every mutation.
   fn rules(before: State, after: State, edit tx: Tx) {
-    State { names, machines } = after
+    State { names, machines, setups } = after
     is_keeper = tx.role >= Role.keeper.rank()
 
     only_own_name = names.all_changes(before.names, (id, _, _) => id == tx.user_id)
@@ -55,5 +72,35 @@ pub State is saved_state.Stored {
     same_machines = machines.all_changes(before.machines, (_, _, _) => false)
     kept_machines = tx.keeps_rule("only a keeper changes a machine", is_keeper or same_machines)
     proved require kept_machines
+
+    same_setups = setups.all_changes(before.setups, (_, _, _) => false)
+    kept_setups =
+      tx.keeps_rule("only a keeper starts or corrects a setup", is_keeper or same_setups)
+    proved require kept_setups
+
+    setups_stay = setups.all_changes(before.setups, (_, old_setup, new_setup) => {
+      saved = new_setup else return false
+      earlier = old_setup else return saved.keeper_id == tx.user_id
+      saved == Setup { ..earlier, description: saved.description }
+    })
+
+    kept_history = tx.keeps_rule(
+      "a setup is in its keeper's name, and only its description changes",
+      setups_stay,
+    )
+    proved require kept_history
+  }
+
+  // These are proved too, and a release tests them on the rows that it starts with.
+  fn invariants(before: State, after: State, edit checks: saved_state.Checks) {
+    State { machines, setups, .. } = after
+
+    has_machine = setups.all_new_values(
+      before.setups,
+      setup => setup.machine_id,
+      id => machines.has(id),
+    ) and machines.all_changes(before.machines, (id, _, _) => machines.has(id))
+    kept_has_machine = checks.keeps_rule("a setup's machine exists", has_machine)
+    proved require kept_has_machine
   }
 }

@@ -2,11 +2,17 @@
 // one were weakened.
 
 const osprey = MachineId(1)
+const first_setup = SetupId(1)
 
 fn sample_state() -> State {
   var sample = State {}
   sample.machines.insert(osprey, Machine { name: "osprey" })
+  sample.setups.insert(first_setup, setup_by("kim"))
   sample
+}
+
+fn setup_by(keeper_id: Str) -> Setup {
+  Setup { machine_id: osprey, number: 1, description: "New", keeper_id, started_at: Moment.epoch() }
 }
 
 // Kim is the keeper, and anyone else is a developer.
@@ -28,4 +34,23 @@ test "only a keeper changes a machine" {
   id = each(osprey, MachineId(2))
   expect is_allowed("kim", db => db.machines.put(id, Machine { name: "heron" }))
   expect not is_allowed("ann", db => db.machines.put(id, Machine { name: "heron" }))
+}
+
+test "only a keeper starts a setup, and only in their own name" {
+  expect is_allowed("kim", db => db.setups.put(SetupId(9), setup_by("kim")))
+  expect not is_allowed(each("ann", "kim"), db => db.setups.put(SetupId(9), setup_by("ann")))
+}
+
+test "only a setup's description changes" {
+  corrected = Setup { ..setup_by("kim"), description: "Old" }
+  expect is_allowed("kim", db => db.setups.put(first_setup, corrected))
+  expect not is_allowed("ann", db => db.setups.put(first_setup, corrected))
+  expect not is_allowed("kim", db => db.setups.put(first_setup, Setup { ..corrected, number: 2 }))
+  expect not is_allowed("kim", db => db.setups.remove(first_setup))
+}
+
+test "a setup's machine exists" {
+  stray = Setup { ..setup_by("kim"), machine_id: MachineId(9) }
+  expect not is_allowed("kim", db => db.setups.put(SetupId(9), stray))
+  expect not is_allowed("kim", db => db.machines.remove(osprey))
 }

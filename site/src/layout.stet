@@ -31,7 +31,8 @@ pub view Shell(children: view()) in Layout {
     <header>
       <a class="brand" href="/"><Icon name={icons.scale}/>"Like With Like"</a>
       <nav>
-        <NavLink section=""><Icon name={icons.server}/>"Machines"</NavLink>
+        <NavLink section=""><Icon name={icons.git_compare_arrows}/>"Compare"</NavLink>
+        <NavLink section="machines"><Icon name={icons.server}/>"Machines"</NavLink>
         if @is_keeper {
           <NavLink section="people" class="wide-only"><Icon name={icons.users}/>"People"</NavLink>
         }

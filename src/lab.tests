@@ -1,0 +1,21 @@
+// Helpers that fill the lab in a scene.
+import calls { Seen }
+import server/scenarios { TestClient }
+import ../share/values { MachineId, SetupId }
+import ./machines
+import ./setups { ShownSetup }
+
+// Returns the new machine's first setup.
+pub fn add_machine(keeper: TestClient, name: Str) -> ShownSetup {
+  latest_setup(keeper, keeper.send(Server.machines.add(name, "As delivered")))
+}
+
+// Returns the setup that takes its place.
+pub fn replace_setup(keeper: TestClient, setup: ShownSetup) -> ShownSetup {
+  _ = keeper.send(Server.setups.start(Seen.of(setup), "New kernel"))
+  latest_setup(keeper, setup.machine_id)
+}
+
+pub fn latest_setup(reader: TestClient, machine_id: MachineId) -> ShownSetup {
+  copy reader.send(Server.machines.one(machine_id)).setups[0]
+}
