@@ -30,5 +30,5 @@ Comparisons:
 - A suggested measurement can be taken today, and taking it bridges the gap.
 
 ## Other rules
-- Two machines can't have the same name, whatever its case or spacing.
+- Two machines, or two builds, can't have the same name, whatever its case or spacing.
 - A retired machine gets no new setups, and isn't suggested for measurements. Its timings still count, and it can be put back in use.

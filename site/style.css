@@ -11,6 +11,8 @@
 .shell > header .me span { overflow: hidden; text-overflow: ellipsis; white-space: nowrap }
 .shell > header > .row { flex-wrap: nowrap }
 h1, h2 { overflow-wrap: anywhere }
+.build { font-family: var(--font-figures); font-weight: 600; overflow-wrap: anywhere }
+.note { white-space: pre-line; overflow-wrap: anywhere }
 dialog.form-dialog { width: 32rem }
 
 /* Signing in */

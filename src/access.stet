@@ -1,12 +1,17 @@
 // Who may see and do what. Everyone who is signed in may read the whole lab, so each of these reads
 // takes a User, which only signing in can make. What's for keepers alone takes a Staff.
 import calls
-import server/backend { User }
-import ../share/values { MachineId, SetupId }
+import server/backend { Tx, User }
+import ../share/values { BuildId, MachineId, SetupId }
 import ./roles
-import ./state { Machine, Setup, State }
+import ./state { Build, Machine, Setup, State }
 
 pub fn is_keeper(user: User) -> Bool { roles.with_rank(user.role) is :keeper }
+
+// The page is sent this answer too, so it offers just what the server would allow.
+pub fn may_change(user_id: Str, rank: Int, author_id: Str) -> Bool {
+  user_id == author_id or roles.with_rank(rank) is :keeper
+}
 
 // ## Machines and setups
 // Each list of ids has the oldest first.
@@ -23,4 +28,21 @@ pub fn setups_of(db: State, _user: User, id: MachineId) -> List<SetupId> {
 
 pub fn setup(db: State, _user: User, id: SetupId) -> Setup {
   db.setups.get(id) else fail calls.not_found("There's no such setup.")
+}
+
+// ## Builds
+
+pub fn build_ids(db: State, _user: User) -> List<BuildId> { db.builds.all().keys() }
+
+pub fn build(db: State, _user: User, id: BuildId) -> Build {
+  db.builds.get(id) else fail calls.not_found("There's no such build.")
+}
+
+pub fn build_to_edit(db: State, user: User, tx: Tx, id: BuildId) -> Build {
+  saved = build(db, user, id)
+  if not may_change(tx.user_id, tx.role, saved.author_id) {
+    fail calls.forbidden("Only a keeper, or whoever added this build, can edit it.")
+  }
+
+  saved
 }

@@ -1,7 +1,8 @@
 // Helpers that fill the lab in a scene.
 import calls { Seen }
 import server/scenarios { TestClient }
-import ../share/values { MachineId, SetupId }
+import ../share/values { BuildId, MachineId, SetupId }
+import ./builds
 import ./machines
 import ./setups { ShownSetup }
 
@@ -18,4 +19,8 @@ pub fn replace_setup(keeper: TestClient, setup: ShownSetup) -> ShownSetup {
 
 pub fn latest_setup(reader: TestClient, machine_id: MachineId) -> ShownSetup {
   copy reader.send(Server.machines.one(machine_id)).setups[0]
+}
+
+pub fn add_build(author: TestClient, name: Str) -> BuildId {
+  author.send(Server.builds.add(builds.Details { name, note: "" }))
 }

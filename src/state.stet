@@ -3,7 +3,7 @@ import unicode
 import server/members
 import server/saved_state { Tx }
 import server/store
-import ../share/values { Description, MachineId, Name, SetupId }
+import ../share/values { BuildId, Description, MachineId, Name, Note, SetupId }
 import ./roles { Role }
 
 pub type UserName = Text
@@ -35,11 +35,22 @@ pub SetupIndexes is store.Indexes<SetupId, Setup> {
   fn add_keys(edit self, _id: SetupId, setup: Setup) { @machine.add(setup.machine_id) }
 }
 
+pub data Build { name: Name, note: Note, author_id: Text, added_at: Moment }
+
+pub data BuildIndexes { name: store.Index<Text> }
+
+pub BuildIndexes is store.Indexes<BuildId, Build> {
+  fn add_keys(edit self, _id: BuildId, build: Build) {
+    @name.add_unique(unicode.name_key(build.name))
+  }
+}
+
 pub type State {
   // By user id. Others are shown these, and not email addresses.
   pub names: store.Table<Text, UserName> = store.Table(),
   pub machines: store.Table<MachineId, Machine, store.InMemory, MachineIndexes> = store.Table(),
   pub setups: store.Table<SetupId, Setup, store.InMemory, SetupIndexes> = store.Table(),
+  pub builds: store.Table<BuildId, Build, store.InMemory, BuildIndexes> = store.Table(),
 }
 
 pub State is store.Tables
@@ -62,7 +73,7 @@ pub State is saved_state.Stored {
 
   // These are tested after every change, and proved for every mutation.
   fn rules(before: State, after: State, edit tx: Tx) {
-    State { names, machines, setups } = after
+    State { names, machines, setups, builds } = after
     is_keeper = tx.role >= Role.keeper.rank()
 
     only_own_name = names.all_changes(before.names, (id, _, _) => id == tx.user_id)
@@ -89,6 +100,17 @@ pub State is saved_state.Stored {
       setups_stay,
     )
     proved require kept_history
+
+    own_builds = builds.all_changes(before.builds, (_, old_build, new_build) => {
+      author_id = old_build?.author_id else tx.user_id
+      new_build?.author_id == author_id and (is_keeper or author_id == tx.user_id)
+    })
+
+    kept_builds = tx.keeps_rule(
+      "a build is in its author's name, and only they or a keeper edit it",
+      own_builds,
+    )
+    proved require kept_builds
   }
 
   // These are proved too, and a release tests them on the rows that it starts with.

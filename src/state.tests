@@ -3,12 +3,18 @@
 
 const osprey = MachineId(1)
 const first_setup = SetupId(1)
+const v1 = BuildId(1)
 
 fn sample_state() -> State {
   var sample = State {}
   sample.machines.insert(osprey, Machine { name: "osprey" })
   sample.setups.insert(first_setup, setup_by("kim"))
+  sample.builds.insert(v1, build_by("ann", "v1"))
   sample
+}
+
+fn build_by(author_id: Str, name: Name) -> Build {
+  Build { name, note: "", author_id, added_at: Moment.epoch() }
 }
 
 fn setup_by(keeper_id: Str) -> Setup {
@@ -53,4 +59,11 @@ test "a setup's machine exists" {
   stray = Setup { ..setup_by("kim"), machine_id: MachineId(9) }
   expect not is_allowed("kim", db => db.setups.put(SetupId(9), stray))
   expect not is_allowed("kim", db => db.machines.remove(osprey))
+}
+
+test "a build is in its author's name, and only they or a keeper edit it" {
+  expect is_allowed("bo", db => db.builds.put(BuildId(9), build_by("bo", "v9")))
+  expect not is_allowed(each("ann", "kim"), db => db.builds.put(BuildId(9), build_by("bo", "v9")))
+  expect is_allowed(each("ann", "kim"), db => db.builds.put(v1, build_by("ann", "v9")))
+  expect not is_allowed("bo", db => db.builds.put(v1, build_by(each("ann", "bo"), "v9")))
 }

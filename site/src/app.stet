@@ -5,6 +5,8 @@ import icons { Icon }
 import site
 import ./layout { Layout }
 import ./account_screen
+import ./build_screen
+import ./builds_screen
 import ./compare_screen
 import ./machine_screen
 import ./machines_screen
