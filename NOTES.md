@@ -32,3 +32,6 @@ Comparisons:
 ## Other rules
 - Two machines, or two builds, can't have the same name, whatever its case or spacing.
 - A retired machine gets no new setups, and isn't suggested for measurements. Its timings still count, and it can be put back in use.
+- A timing is above 0 and at most a billion microseconds, with up to three decimals. Up to 200 can be entered at once, and one that can't be read stops them all.
+- A comma inside a number is refused, since "1,250" could mean three things.
+- The median of an even number of timings is halfway between the middle two.

@@ -1,0 +1,26 @@
+expect median([7]) == 7
+expect median([900, 1, 2]) == 2
+expect median([10, 2, 1, 900]) == 6
+expect median([5, 5, 5, 9]) == 5
+expect median([0.001, 0.002]) == 0.0015
+expect median([1_000_000_000, 1_000_000_000]) == 1_000_000_000
+
+expect read_all("12.4, 12.6\r\n13µs\t14 us; 0.001") == [12.4, 12.6, 13, 14, 0.001]
+expect read_all("1.25e3") == [1250]
+
+test "what isn't a timing is named, and nothing is read" {
+  word = each("0", "-3", "fast", "12ms", "12ns", "1.2345", "1000000001", "99999999999999999999")
+  expect read_all("5 {word} 6") fails e and e.message.starts_with("“{word}” isn't a timing.")
+}
+
+test "a comma inside a number is never guessed at" {
+  expect read_all(each("1,250", "12,5", "1.5,2.5")) fails e and e.message.contains("has a comma")
+}
+
+test "from 1 to 200 timings are read at once" {
+  expect read_all(each("", " \n", ", µs")) fails e and e.message == "Enter at least one timing."
+  expect read_all("1 ".repeat(200)).size == 200
+  expect read_all("1 ".repeat(201)) fails e and e.message.contains("at most 200")
+}
+
+test "a timing reads back as it prints" (value: Micros) { expect read_all("{value}") == [value] }
