@@ -35,3 +35,5 @@ Comparisons:
 - A timing is above 0 and at most a billion microseconds, with up to three decimals. Up to 200 can be entered at once, and one that can't be read stops them all.
 - A comma inside a number is refused, since "1,250" could mean three things.
 - The median of an even number of timings is halfway between the middle two.
+- Recording a timing under a new name adds that build.
+- The log can't be sorted by value, since that would rank timings from different setups.

@@ -5,6 +5,7 @@
 pub type MachineId = distinct Int
 pub type SetupId = distinct Int
 pub type BuildId = distinct Int
+pub type TimingId = distinct Int
 
 pub type Name = Text
   where not it.is_blank() and it.char_count() <= 60, "Enter a name of up to 60 characters."

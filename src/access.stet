@@ -2,9 +2,9 @@
 // takes a User, which only signing in can make. What's for keepers alone takes a Staff.
 import calls
 import server/backend { Tx, User }
-import ../share/values { BuildId, MachineId, SetupId }
+import ../share/values { BuildId, MachineId, SetupId, TimingId }
 import ./roles
-import ./state { Build, Machine, Setup, State }
+import ./state { Build, Machine, Setup, State, Timing }
 
 pub fn is_keeper(user: User) -> Bool { roles.with_rank(user.role) is :keeper }
 
@@ -42,6 +42,21 @@ pub fn build_to_edit(db: State, user: User, tx: Tx, id: BuildId) -> Build {
   saved = build(db, user, id)
   if not may_change(tx.user_id, tx.role, saved.author_id) {
     fail calls.forbidden("Only a keeper, or whoever added this build, can edit it.")
+  }
+
+  saved
+}
+
+// ## Timings
+
+pub fn timings(db: State, user: User) -> List<(TimingId, Timing)> {
+  db.timings_for(user).all().to_list()
+}
+
+pub fn timing_to_change(db: State, user: User, tx: Tx, id: TimingId) -> Timing {
+  saved = db.timings_for(user).get(id) else fail calls.not_found("There's no such timing.")
+  if not may_change(tx.user_id, tx.role, saved.author_id) {
+    fail calls.forbidden("Only a keeper, or whoever recorded it, can withdraw or restore a timing.")
   }
 
   saved

@@ -44,6 +44,11 @@ export mutation add(_user: User, edit db: State, edit tx: Tx, details: Details) 
   insert(edit db, tx, details)
 }
 
+pub fn find_or_add(edit db: State, tx: Tx, name: Name) -> BuildId {
+  if db.builds.find(it => it.name, unicode.name_key(name)) is some((id, _)) { return id }
+  insert(edit db, tx, Details { name, note: "" })
+}
+
 fn insert(edit db: State, tx: Tx, details: Details) -> BuildId {
   id = BuildId(db.builds.size() + 1)
   Details { name, note } = details

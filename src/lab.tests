@@ -1,10 +1,13 @@
 // Helpers that fill the lab in a scene.
 import calls { Seen }
+import extra/data_table { Query }
 import server/scenarios { TestClient }
 import ../share/values { BuildId, MachineId, SetupId }
 import ./builds
+import ./log { Entry }
 import ./machines
 import ./setups { ShownSetup }
+import ./timings
 
 // Returns the new machine's first setup.
 pub fn add_machine(keeper: TestClient, name: Str) -> ShownSetup {
@@ -24,3 +27,10 @@ pub fn latest_setup(reader: TestClient, machine_id: MachineId) -> ShownSetup {
 pub fn add_build(author: TestClient, name: Str) -> BuildId {
   author.send(Server.builds.add(builds.Details { name, note: "" }))
 }
+
+pub fn measure(author: TestClient, setup: ShownSetup, build: Str, typed: Str) {
+  _ = author.send(Server.timings.record(setup.id, build, typed, ""))
+}
+
+// Returns the first page of the log, which has the newest first.
+pub fn logged(reader: TestClient) -> List<Entry> { reader.send(Server.log.page(Query {})).rows }

@@ -4,11 +4,13 @@ import server/http
 import ./account
 import ./account_mail
 import ./builds
+import ./log
 import ./machines
 import ./people
 import ./reset
 import ./setups
 import ./state { database }
+import ./timings
 
 // To keep one user from filling the server, add `calls_per_tenant` (`stet doc OVERLOAD`).
 pub fn config() -> http.Config {
@@ -21,10 +23,12 @@ pub fn config() -> http.Config {
 pub fn add(edit router: backend.Router) {
   account.add_routes(edit router)
   builds.add_routes(edit router)
+  log.add_routes(edit router)
   machines.add_routes(edit router)
   people.add_routes(edit router)
   reset.add_routes(edit router)
   setups.add_routes(edit router)
+  timings.add_routes(edit router)
   backend.add_sign_out(edit router, database)
   router.background(() => account_mail.send_codes(database))
   router.background(() => account_mail.send_links(database))

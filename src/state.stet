@@ -1,9 +1,11 @@
 // What the server saves, and the rules that every change has to follow.
 import unicode
+import server/backend { User }
 import server/members
 import server/saved_state { Tx }
 import server/store
-import ../share/values { BuildId, Description, MachineId, Name, Note, SetupId }
+import ../share/micros { Micros }
+import ../share/values { BuildId, Description, MachineId, Name, Note, SetupId, TimingId }
 import ./roles { Role }
 
 pub type UserName = Text
@@ -45,15 +47,43 @@ pub BuildIndexes is store.Indexes<BuildId, Build> {
   }
 }
 
+pub data Timing {
+  build_id: BuildId,
+  setup_id: SetupId,
+  micros: Micros,
+  note: Note,
+  author_id: Text,
+  recorded_at: Moment,
+  withdrawn_by: Text? = none,  // a user's id
+}
+
+pub fn Timing.is_withdrawn(self) -> Bool { @withdrawn_by is not none }
+
 pub type State {
   // By user id. Others are shown these, and not email addresses.
   pub names: store.Table<Text, UserName> = store.Table(),
   pub machines: store.Table<MachineId, Machine, store.InMemory, MachineIndexes> = store.Table(),
   pub setups: store.Table<SetupId, Setup, store.InMemory, SetupIndexes> = store.Table(),
   pub builds: store.Table<BuildId, Build, store.InMemory, BuildIndexes> = store.Table(),
+
+  // These are the firm's secret, so other modules can only read them through `timings_for`.
+  timings: store.Table<TimingId, Timing> = store.Table(),
 }
 
 pub State is store.Tables
+
+// Only signing in makes a User, so an export that's open to visitors can't show them a timing.
+pub fn State.timings_for(self, _user: User) -> read store.Table<TimingId, Timing> {
+  from self
+
+  @timings
+}
+
+pub fn State.add_timing(edit self, take timing: Timing) {
+  @timings.insert(TimingId(@timings.size() + 1), timing)
+}
+
+pub fn State.put_timing(edit self, id: TimingId, take timing: Timing) { @timings.put(id, timing) }
 
 pub const database = saved_state.Database<State>.new()
 
@@ -73,7 +103,7 @@ pub State is saved_state.Stored {
 
   // These are tested after every change, and proved for every mutation.
   fn rules(before: State, after: State, edit tx: Tx) {
-    State { names, machines, setups, builds } = after
+    State { names, machines, setups, builds, timings } = after
     is_keeper = tx.role >= Role.keeper.rank()
 
     only_own_name = names.all_changes(before.names, (id, _, _) => id == tx.user_id)
@@ -111,11 +141,34 @@ pub State is saved_state.Stored {
       own_builds,
     )
     proved require kept_builds
+
+    own_timings = timings.all_new_values(
+      before.timings,
+      timing => timing.author_id,
+      id => id == tx.user_id,
+    )
+      and timings.all_old_rows(
+        before.timings,
+        timing => is_keeper or timing.author_id == tx.user_id,
+      )
+    kept_authors = tx.keeps_rule(
+      "a timing is in its author's name, and only they or a keeper withdraw it",
+      own_timings,
+    )
+    proved require kept_authors
+
+    timings_stay = timings.all_changes(before.timings, (_, old_timing, new_timing) => {
+      earlier = old_timing else return true
+      new_timing is some(saved) and saved == Timing { ..earlier, withdrawn_by: saved.withdrawn_by }
+    })
+
+    kept_timings = tx.keeps_rule("a timing keeps its setup, its build and its value", timings_stay)
+    proved require kept_timings
   }
 
   // These are proved too, and a release tests them on the rows that it starts with.
   fn invariants(before: State, after: State, edit checks: saved_state.Checks) {
-    State { machines, setups, .. } = after
+    State { machines, setups, builds, timings, .. } = after
 
     has_machine = setups.all_new_values(
       before.setups,
@@ -124,5 +177,14 @@ pub State is saved_state.Stored {
     ) and machines.all_changes(before.machines, (id, _, _) => machines.has(id))
     kept_has_machine = checks.keeps_rule("a setup's machine exists", has_machine)
     proved require kept_has_machine
+
+    // The rules above keep a setup or a build from being removed afterward.
+    has_subject = timings.all_new_values(
+      before.timings,
+      timing => timing.setup_id,
+      id => setups.has(id),
+    ) and timings.all_new_values(before.timings, timing => timing.build_id, id => builds.has(id))
+    kept_has_subject = checks.keeps_rule("a timing's setup and build exist", has_subject)
+    proved require kept_has_subject
   }
 }

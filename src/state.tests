@@ -3,13 +3,27 @@
 
 const osprey = MachineId(1)
 const first_setup = SetupId(1)
+const second_setup = SetupId(2)
 const v1 = BuildId(1)
+const v2 = BuildId(2)
+
+const anns_timing = Timing {
+  build_id: v1,
+  setup_id: first_setup,
+  micros: 10,
+  note: "",
+  author_id: "ann",
+  recorded_at: Moment.epoch(),
+}
 
 fn sample_state() -> State {
   var sample = State {}
   sample.machines.insert(osprey, Machine { name: "osprey" })
   sample.setups.insert(first_setup, setup_by("kim"))
+  sample.setups.insert(second_setup, Setup { ..setup_by("kim"), number: 2 })
   sample.builds.insert(v1, build_by("ann", "v1"))
+  sample.builds.insert(v2, build_by("ann", "v2"))
+  sample.add_timing(anns_timing)
   sample
 }
 
@@ -66,4 +80,33 @@ test "a build is in its author's name, and only they or a keeper edit it" {
   expect not is_allowed(each("ann", "kim"), db => db.builds.put(BuildId(9), build_by("bo", "v9")))
   expect is_allowed(each("ann", "kim"), db => db.builds.put(v1, build_by("ann", "v9")))
   expect not is_allowed("bo", db => db.builds.put(v1, build_by(each("ann", "bo"), "v9")))
+}
+
+test "a timing is in its author's name, and only they or a keeper withdraw it" {
+  expect is_allowed("ann", db => db.add_timing(anns_timing))
+  expect not is_allowed(each("bo", "kim"), db => db.add_timing(anns_timing))
+
+  person = each("ann", "bo", "kim")
+  withdrawn = Timing { ..anns_timing, withdrawn_by: person }
+  expect is_allowed(person, db => db.put_timing(TimingId(1), withdrawn)) == (person != "bo")
+}
+
+test "nobody moves, alters or erases a timing" {
+  person = each("ann", "kim")
+  changed = each(
+    Timing { ..anns_timing, setup_id: second_setup },
+    Timing { ..anns_timing, build_id: v2 },
+    Timing { ..anns_timing, micros: 9 },
+  )
+  expect not is_allowed(person, db => db.put_timing(TimingId(1), changed))
+  expect not is_allowed(person, db => db.timings.remove(TimingId(1)))
+}
+
+test "a timing's setup and build exist" {
+  stray = each(
+    Timing { ..anns_timing, setup_id: SetupId(9) },
+    Timing { ..anns_timing, build_id: BuildId(9) },
+  )
+  expect not is_allowed("ann", db => db.add_timing(stray))
+  expect not is_allowed(each("ann", "kim"), db => db.builds.remove(v1))
 }

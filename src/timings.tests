@@ -1,0 +1,84 @@
+import tasks
+import server/scenarios { anonymous, kill, start }
+import ./account { joined, signed_in }
+import ./lab { add_machine, logged, measure, replace_setup }
+import ./main { play }
+
+with scenarios
+
+test "a timing stays with the setup that its author selected, though it has been replaced" {
+  play(() => {
+    (keeper, ann) = (signed_in("keeper"), joined("ann"))
+    first = add_machine(keeper, "osprey")
+    measure(ann, first, "v1", "10")
+    second = replace_setup(keeper, first)
+    measure(ann, first, "v1", "11")
+    measure(ann, second, " V1", "12")
+    kill()
+    start([])
+    expect logged(ann).map(entry => "{entry.build} {entry.setup} {entry.micros} {entry.author}")
+      == ["v1 osprey #2 12.000 ann", "v1 osprey #1 11.000 ann", "v1 osprey #1 10.000 ann"]
+  })
+}
+
+test "people who record one new build while its setup is replaced all keep their timings" {
+  play(() => {
+    simulate(only: [], () => {
+      keeper = signed_in("keeper")
+      (setup, people) = (add_machine(keeper, "osprey"), [joined("ann"), joined("bo")])
+      _ = tasks.map_index(3, i => {
+        if people.get(i) is some(person) {
+          measure(person, setup, "v1", "10 11")
+        } else {
+          _ = replace_setup(keeper, setup)
+        }
+      })
+
+      expect logged(keeper).map(entry => entry.setup) == List.filled(4, Text("osprey #1"))
+      expect keeper.send(Server.builds.list()).size == 1
+    })
+  })
+}
+
+test "timings are saved once and all together, even if the server crashes" {
+  play(() => {
+    keeper = signed_in("keeper")
+    recording = Server.timings.record(add_machine(keeper, "osprey").id, "v1", "1 2 3", "")
+    same_call = keeper.with_header("idempotency-key", "first")
+    _ = simulate(() => same_call.post_call(recording))
+    _ = same_call.send(recording)
+    expect logged(keeper).size == 3
+  })
+}
+
+test "nothing is saved for a visitor, a setup that doesn't exist or a value that can't be read" {
+  play(() => {
+    keeper = signed_in("keeper")
+    setup = add_machine(keeper, "osprey")
+    expect measure(anonymous(), setup, "v1", "10") fails e and e.kind is :signed_out
+    expect measure(keeper, setup, "v1", "10 0") fails e and e.message.contains("isn't a timing")
+    expect keeper.send(Server.timings.record(SetupId(9), "v1", "10", "")) fails e
+      and e.message == "There's no such setup."
+    expect logged(keeper).is_empty() and keeper.send(Server.builds.list()).is_empty()
+  })
+}
+
+test "only its author or a keeper withdraws or restores a timing" {
+  play(() => {
+    (keeper, ann, bo) = (signed_in("keeper"), joined("ann"), joined("bo"))
+    measure(ann, add_machine(keeper, "osprey"), "v1", "10")
+    id = logged(ann)[0].id
+    expect logged(ann)[0].may_change
+      and logged(keeper)[0].may_change
+      and not logged(bo)[0].may_change
+    expect bo.send(Server.timings.set_withdrawn(id, true)) fails e and e.kind is :forbidden
+
+    // Ann's screen is behind, so she withdraws it too.
+    keeper.send(Server.timings.set_withdrawn(id, true))
+    ann.send(Server.timings.set_withdrawn(id, true))
+    expect logged(bo)[0].withdrawn_by == "Lab keeper"
+    expect bo.send(Server.timings.set_withdrawn(id, false)) fails e and e.kind is :forbidden
+    ann.send(Server.timings.set_withdrawn(id, false))
+    expect logged(bo)[0].standing is :counted
+  })
+}
