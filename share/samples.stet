@@ -1,0 +1,27 @@
+// A sample is all the timings that count for one build on one setup.
+import ./micros { Median, Micros }
+import ./values { BuildId, SetupId }
+
+pub data Sample { build_id: BuildId, setup_id: SetupId, values: List<Micros> } where values.size > 0
+
+pub fn Sample.median(self) -> Median { micros.median(@values) }
+pub fn Sample.fastest(self) -> Micros { @values.min() else never }
+pub fn Sample.slowest(self) -> Micros { @values.max() else never }
+
+// Ratios are only taken of links, and a link can't be made of samples from different setups.
+pub data Link { from: Sample, to: Sample } where from.setup_id == to.setup_id
+
+pub fn Link.reversed(self) -> Link { Link { from: @to, to: @from } }
+
+// This is below 1 if `to` takes less time.
+pub fn Link.ratio(self) -> F64 { F64(@to.median()) / F64(@from.median()) }
+
+// How many timings are behind the thinner of the two medians.
+pub fn Link.support(self) -> Int { min(@from.values.size, @to.values.size) }
+
+// The last build's time, as a multiple of the first's.
+pub fn chain_ratio(chain: [Link]) -> F64 {
+  var product = 1.0
+  for link in chain { product *= link.ratio() }
+  product
+}
