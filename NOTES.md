@@ -37,3 +37,5 @@ Comparisons:
 - The median of an even number of timings is halfway between the middle two.
 - Recording a timing under a new name adds that build.
 - The log can't be sorted by value, since that would rank timings from different setups.
+- Until two builds are chosen, the newest is compared with the one before it.
+- Up to three measurements are suggested: single ones first, and then those that give a shorter chain. On a setup that neither build is chained to, the suggestion is to measure both.

@@ -30,6 +30,18 @@ fn search(samples: [Sample], from: BuildId, to: BuildId) -> List<Link>? {
   chain
 }
 
+// For each setup that a chain from `start` can reach, gives the fewest links to a build on it.
+pub fn links_to_setups(samples: [Sample], start: BuildId) -> Map<SetupId, Int> {
+  routes = routes_from(samples, start)
+  var fewest = Map<SetupId, Int>()
+  for sample in samples {
+    route = routes.get(sample.build_id) else continue
+    fewest[sample.setup_id] = min(route.length, fewest.get(sample.setup_id) else route.length)
+  }
+
+  fewest
+}
+
 // Each round reaches the builds that are one link further away.
 fn routes_from(samples: [Sample], start: BuildId) -> Map<BuildId, Route> {
   var routes = Map<BuildId, Route>(), length = 0

@@ -4,6 +4,7 @@ import server/http
 import ./account
 import ./account_mail
 import ./builds
+import ./comparisons
 import ./log
 import ./machines
 import ./people
@@ -23,6 +24,7 @@ pub fn config() -> http.Config {
 pub fn add(edit router: backend.Router) {
   account.add_routes(edit router)
   builds.add_routes(edit router)
+  comparisons.add_routes(edit router)
   log.add_routes(edit router)
   machines.add_routes(edit router)
   people.add_routes(edit router)

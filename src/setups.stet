@@ -41,6 +41,12 @@ table status_of(is_last: Bool, is_retired: Bool) -> SetupStatus {
   true  | false => :current
 }
 
+// The setups that can be measured on today, with the newest first.
+pub fn in_use(db: State, user: User) -> List<SetupId> {
+  ids = access.machine_ids(db, user).flat_map(id => access.setups_of(db, user, id))
+  ids.filter(id => shown(db, user, id).status is :current).sorted().reversed()
+}
+
 fn count(db: State, machine_id: MachineId) -> Int {
   db.setups.count_by(it => it.machine, machine_id)
 }
