@@ -1,5 +1,6 @@
 import tasks
-import server/scenarios { anonymous, kill, start }
+import test_tabs { css }
+import server/scenarios { anonymous, kill, start, wait }
 import ./account { joined, signed_in }
 import ./lab { add_machine, logged, measure, replace_setup }
 import ./main { play }
@@ -80,5 +81,42 @@ test "only its author or a keeper withdraws or restores a timing" {
     expect bo.send(Server.timings.set_withdrawn(id, false)) fails e and e.kind is :forbidden
     ann.send(Server.timings.set_withdrawn(id, false))
     expect logged(bo)[0].standing is :counted
+  })
+}
+
+// ## Through the page
+
+test "a form keeps its setup if the keeper starts a new one meanwhile" with test_tabs {
+  play(() => {
+    keeper = signed_in("keeper")
+    setup = add_machine(keeper, "osprey")
+    tab = joined("ann").open_tab("/record")
+    tab.type("Build", "v1")
+    tab.type("Setup", "osprey #1 (current)")
+    tab.type("Timings in microseconds", "30, 10.5, 10")
+    expect tab.is_visible("3 timings, with a median of 10.5 µs")
+    _ = replace_setup(keeper, setup)
+    wait(1m)
+    expect tab.has_text(css(".alert"), "osprey #1 is no longer in use.")
+
+    tab.set_network(each(:ok, :lost_reply(1)))
+    tab.click("Save timings")
+    wait(1m)
+    expect logged(keeper).map(entry => entry.setup) == List.filled(3, Text("osprey #1"))
+    expect tab.value("Timings in microseconds") == ""
+  })
+}
+
+test "no setup is selected for anyone, and a mistake is explained" with test_tabs {
+  play(() => {
+    _ = add_machine(signed_in("keeper"), "osprey")
+    tab = joined("ann").open_tab("/record?build=v1")
+    tab.type("Timings in microseconds", "12,5")
+    tab.click("Save timings")
+    expect tab.has_text(css("body"), "Select the setup that you measured on.")
+    tab.type("Setup", "osprey #1 (current)")
+    tab.click("Save timings")
+    expect tab.has_text(css("body"), "“12,5” has a comma in it.")
+    expect tab.value("Timings in microseconds") == "12,5"
   })
 }

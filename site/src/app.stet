@@ -11,6 +11,7 @@ import ./compare_screen
 import ./machine_screen
 import ./machines_screen
 import ./people_screen
+import ./record_screen
 import ./reset_screens
 import ./sign_in { SignInForm }
 

@@ -1,0 +1,113 @@
+// The form where a developer types in timings.
+import calls
+import router
+import text_search
+import widgets/combobox
+import widgets/toasts
+import ../../share/micros
+import ../../share/values { BuildId, Name, Note, SetupId }
+import ../../src/builds
+import ../../src/machines { ShownMachine }
+import ../../src/timings
+import ./figures
+import ./layout { Field, Shell }
+
+// A suggestion links here with a build and a setup filled in, and the comparison to go back to.
+view RecordScreen(
+  build: Text = "",
+  edit setup: Int = 0,
+  baseline: BuildId? = none,
+  candidate: BuildId? = none,
+) at "/record" in Shell {
+  live lab = await Server.machines.list()
+  live known = await Server.builds.list()
+  var build_name = Text(build)
+  var typed = ""
+  live matches =
+    @known.map(it => Text(it.name)).filter(name => text_search.contains(name, @build_name))
+
+  action save(note: Note) {
+    skip if running
+
+    name = Name.of(Text(@build_name.trim()))
+      else fail calls.invalid("Enter a build's name, of up to 60 characters.")
+    if @setup == 0 { fail calls.invalid("Select the setup that you measured on.") }
+    _ = await Server.timings.record(SetupId(@setup), name, @typed, note)
+    @typed = ""
+    toasts.show("Recorded for {name}.", kind: :success)
+    if baseline is some(from) and candidate is some(to) {
+      router.push("/?baseline={from}&candidate={to}")
+    }
+  }
+
+  <title>"Record timings"</title>
+  <header>
+    <hgroup>
+      <h1>"Record timings"</h1><p>"They stay with the setup that you select, for good."</p>
+    </hgroup>
+  </header>
+  if @lab.is_empty() {
+    <p class="empty">"The keeper has to add a machine before timings can be recorded."</p>
+  } else {
+    <form class="card" on.submit={save(form)}>
+      <label>
+        "Build"
+        <combobox.Combobox
+          aria-label="Build"
+          placeholder="Choose one, or type a new name"
+          text={@build_name}
+          options={@matches[..min(@matches.size, 30)]}
+          no_options="This will be added as a new build."
+          on.input={@build_name = value}
+          on.pick={@build_name = value}
+        >
+          view row(name) { {name} }
+        </combobox.Combobox>
+      </label>
+      <SetupChoice lab={@lab} chosen={edit @setup}/>
+      <label>
+        "Timings in microseconds"
+        <textarea
+          name="timings"
+          value={edit @typed}
+          required
+          placeholder="12.4 12.6 12.5"
+        ></textarea>
+      </label>
+      <p class="muted" role="status">{preview(@typed)}</p>
+      <Field label="Note (optional)" name="note" autocomplete="off"/>
+      <footer><button class="primary">"Save timings"</button></footer>
+    </form>
+  }
+}
+
+fn preview(typed: Str) -> Text {
+  values = micros.read_all(typed) catch _ {
+    return "Type or paste one for each run, with spaces or new lines between them."
+  }
+
+  "{values.size.with_noun("timing", "timings")}, with a median of {figures.time(micros.median(values))}"
+}
+
+// Only the person changes `chosen`. A setup that starts while they type is just one more option.
+view SetupChoice(lab: List<ShownMachine>, edit chosen: Int) {
+  live offered = lab.flat_map(machine => machine.setups).sorted_by(setup => Int(setup.status))
+
+  <label>
+    "Setup"
+    <select value={edit @chosen}>
+      <option value="0">"Select where you measured…"</option>
+      for setup in @offered {
+        <option value="{setup.id}">"{setup.label} ({setup.status.name})"</option>
+      }
+    </select>
+  </label>
+  if @offered.first_where(it => Int(it.id) == @chosen) is some(selected) {
+    <p class="muted note">{selected.description}</p>
+    if selected.status is not :current {
+      <p class="alert warning">
+        "{selected.label} is no longer in use. Keep it only if that's where you measured."
+      </p>
+    }
+  }
+}
