@@ -1,6 +1,9 @@
+import test_tabs { css }
 import server/scenarios { TestClient }
+import ../share/values { MachineId }
 import ./account { signed_in }
 import ./lab { add_machine, logged, measure, replace_setup }
+import ./machines
 import ./main { play }
 import ./timings
 
@@ -32,5 +35,47 @@ test "a median takes in every timing on its setup, but not one that's withdrawn"
     medians = steps.map(step => "{step.link.from.median()} {step.link.to.median()}")
     expect medians[0] == (if is_withdrawn { "9.5000 8.0000" } else { "10.0000 8.0000" })
     expect medians[1..] == ["100.0000 110.0000"]
+  })
+}
+
+test "the page shows the answer, its chain and the timings behind it" with test_tabs {
+  play(() => {
+    tab = stocked_lab().open_tab("/?baseline=1&candidate=3")
+    expect tab.texts(css(".verdict")) == ["v3 takes 12.0% less time than v1"]
+    expect tab.texts(css(".chain .build")) == ["v1", "v2", "v3"]
+    expect tab.texts(css(".hop strong")) == ["×0.800", "×1.100"]
+    expect tab.texts(css(".hop small")) == ["osprey #1", "osprey #2"]
+    expect tab.texts(css(".median")) == ["10 µs", "8 µs", "100 µs", "110 µs"]
+    expect tab.texts(css(".caution")) == ["A median here rests on a single timing."]
+    expect tab.count(css(".dot")) == 7
+
+    tab.click("Swap")
+    expect tab.texts(css(".verdict")) == ["v1 takes 13.6% more time than v3"]
+    tab.type("Baseline", "v2")
+    tab.press("enter")
+    expect tab.texts(css(".verdict")) == ["v1 takes 25.0% more time than v2"]
+  })
+}
+
+test "following a suggestion bridges the gap" with test_tabs {
+  play(() => {
+    tab = stocked_lab().open_tab("/?baseline=1&candidate=4")
+    expect tab.texts(css(".suggestion"))
+      == ["Measure v4 on osprey #2", "Measure v1 and v4 on heron #2"]
+    expect tab.is_visible("Gives a chain of 2 links")
+    tab.click("Record v4 on osprey #2")
+    tab.type("Timings in microseconds", "50")
+    tab.click("Save timings")
+    expect tab.texts(css(".verdict")) == ["v4 takes 60.0% less time than v1"]
+  })
+}
+
+test "the newest two builds are compared at first, and a retired machine isn't suggested"
+    with test_tabs {
+  play(() => {
+    expect signed_in("keeper").open_tab("/").has_text(css(".empty"), "Once there are two builds")
+    keeper = stocked_lab()
+    keeper.send(Server.machines.set_retired(MachineId(1), true))
+    expect keeper.open_tab("/").texts(css(".suggestion")) == ["Measure v3 and v4 on heron #2"]
   })
 }
