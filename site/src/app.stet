@@ -8,6 +8,7 @@ import ./account_screen
 import ./build_screen
 import ./builds_screen
 import ./compare_screen
+import ./log_screen
 import ./machine_screen
 import ./machines_screen
 import ./people_screen

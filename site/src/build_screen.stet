@@ -17,6 +17,8 @@ view BuildScreen(id: BuildId) at "/builds/{id}" in Shell {
     </hgroup>
     <div class="row">
       if @build.may_edit { <button on.click={@is_editing = true}>"Edit"</button> }
+      <a class="button" href="/log?filter=build:{id}">"See its timings"</a>
+      <a class="button primary" href="/record?build={@build.name}">"Record timings"</a>
     </div>
   </header>
   if not @build.note.is_blank() { <p class="note">{@build.note}</p> }

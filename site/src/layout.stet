@@ -33,6 +33,7 @@ pub view Shell(children: view()) in Layout {
       <nav>
         <NavLink section=""><Icon name={icons.git_compare_arrows}/>"Compare"</NavLink>
         <NavLink section="record"><Icon name={icons.timer}/>"Record"</NavLink>
+        <NavLink section="log"><Icon name={icons.scroll_text}/>"Log"</NavLink>
         <NavLink section="builds"><Icon name={icons.box}/>"Builds"</NavLink>
         <NavLink section="machines"><Icon name={icons.server}/>"Machines"</NavLink>
         if @is_keeper {

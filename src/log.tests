@@ -1,0 +1,28 @@
+import test_tabs { css }
+import server/scenarios
+import ./account { joined, signed_in }
+import ./lab { add_machine, measure }
+import ./main { play }
+
+test "a developer searches the log, and withdraws and restores their own timing"
+    with scenarios, test_tabs {
+  play(() => {
+    (keeper, ann) = (signed_in("keeper"), joined("ann"))
+    measure(ann, add_machine(keeper, "osprey"), "v1", "10 120")
+    measure(keeper, add_machine(keeper, "heron"), "v2", "7.25")
+    tab = ann.open_tab("/log")
+    expect tab.texts(css(".time")) == ["7.25 µs", "120 µs", "10 µs"]
+    expect not tab.is_visible("Withdraw 7.25 µs of v2")
+    tab.click("Withdraw 120 µs of v1")
+    expect tab.is_visible("Withdrawn by ann")
+
+    tab.visit("/log?search=heron")
+    expect tab.texts(css(".time")) == ["7.25 µs"]
+    tab.visit("/builds/1")
+    tab.click("See its timings")
+    expect tab.texts(css(".time")) == ["120 µs", "10 µs"]
+    tab.visit("/log?filter=standing:withdrawn")
+    tab.click("Restore 120 µs of v1")
+    expect tab.count(css(".time")) == 0
+  })
+}
