@@ -1,3 +1,4 @@
+import random
 import ../share/micros { Micros }
 import ../share/samples { chain_ratio }
 
@@ -59,35 +60,78 @@ pub fn lab_of(drawn: [Drawn]) -> List<Sample> {
   lab
 }
 
-// Tries every chain of just `length` links, and returns the best support, or 0 if there's no chain.
-fn best_support(lab: [Sample], from: BuildId, to: BuildId, length: Int) -> Int {
+// Every chain of just `length` links that uses no setup or build twice, as no shortest one does.
+fn all_chains(lab: [Sample], from: BuildId, to: BuildId, length: Int) -> List<List<Link>> {
   if length == 0 {
-    return if from == to { 99 } else { 0 }
+    return if from == to { [[]] } else { [] }
   }
 
-  var best = 0
+  var found = List<List<Link>>()
   for entry in lab.filter(it => it.build_id == from) {
-    for exit in lab.filter(it => it.setup_id == entry.setup_id) {
-      others = lab.filter(it => it.setup_id != entry.setup_id and it.build_id != from)
-      rest = best_support(others, exit.build_id, to, length - 1)
-      best = max(best, min(rest, min(entry.values.size, exit.values.size)))
+    others = lab.filter(it => it.setup_id != entry.setup_id and it.build_id != from)
+    for exit in lab.filter(it => it.setup_id == entry.setup_id and it.build_id != from) {
+      for rest in all_chains(others, exit.build_id, to, length - 1) {
+        found.push([Link { from: entry, to: exit }] + rest)
+      }
     }
   }
 
-  best
+  found
 }
 
-test "a chain is the best supported of the shortest, and the same both ways" (
+// Of two equally short chains, the one with the higher rank is used.
+fn rank(chain: [Link], from: BuildId, to: BuildId) -> (Int, List<SetupId>, List<BuildId>) {
+  var medians = chain.flat_map(link => [link.from, link.to])
+  if to > from { medians.reverse() }
+  thinnest = medians.map(it => Int(it.values.size)).min() else 0
+  (thinnest, medians.map(it => it.setup_id), medians.map(it => it.build_id))
+}
+
+fn first_in_order(lab: [Sample], from: BuildId, to: BuildId) -> List<Link>? {
+  for length in 0..=Set.of(lab.map(it => it.setup_id)).size {
+    tied = all_chains(lab, from, to, length)
+    if tied.max_by(chain => rank(chain, from, to)) is some(first) { return first }
+  }
+
+  none
+}
+
+test "a chain is the first in order, and the same both ways" (
   drawn: List<Drawn>,
   a: Small,
   b: Small,
 ) {
   (lab, from, to) = (lab_of(drawn), BuildId(a), BuildId(b))
-  length = [0, 1, 2, 3, 4, 5].first_where(it => best_support(lab, from, to, it) > 0)
-  expect shortest(lab, from, to)?.size == length
+  expect shortest(lab, from, to) == first_in_order(lab, from, to)
 
   chain = shortest(lab, from, to) else return
-  expect (chain.map(link => link.support()).min() else 99)
-    == best_support(lab, from, to, chain.size)
   expect shortest(lab, to, from) == chain.reversed().map(link => link.reversed())
+}
+
+// Long chains seldom tie in a lab that's drawn freely. So here the builds stand in rows of two, and
+// two setups measure some of each row and the next. The ids and the samples are in any order.
+fn lab_in_rows(seed: u32, rows: Int) -> List<Sample> {
+  var rng = random.new(seed), lab = List<Sample>()
+  var builds = List.filled_by(2 * rows, i => i + 1), setups = copy builds
+  rng.shuffle(edit builds)
+  rng.shuffle(edit setups)
+  for at in 0..2 * (rows - 1) {
+    first = at / 2 * 2
+    for build in rng.sample(builds[first..first + 4], rng.between(2, 4)) {
+      count = rng.choice([1, 2, 2, 2, 3, 3]) else never
+      lab.push(sample_of(build, setups[at], List.filled(count, Micros(1))))
+    }
+  }
+
+  rng.shuffle(edit lab)
+  lab
+}
+
+test "of many long chains that tie, the first in order is used" (seed: u32) {
+  lab = lab_in_rows(seed, 5)
+  for a in 1..=10 {
+    for b in 1..=10 {
+      expect shortest(lab, BuildId(a), BuildId(b)) == first_in_order(lab, BuildId(a), BuildId(b))
+    }
+  }
 }
