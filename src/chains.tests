@@ -34,9 +34,10 @@ test "one setup with a single timing of each beats a longer chain with many" {
   expect setups_used(lab, 1, 3) == [3]
 }
 
-test "a tie goes to the earlier samples" {
+test "a tie goes to the newer setup, in either order of the samples" {
   lab = [sample_of(1, 9), sample_of(2, 9), sample_of(1, 4), sample_of(2, 4)]
   expect setups_used(lab, 1, 2) == [9] and setups_used(lab, 2, 1) == [9]
+  expect setups_used(lab.reversed(), 1, 2) == [9] and setups_used(lab.reversed(), 2, 1) == [9]
 }
 
 expect shortest([], BuildId(1), BuildId(2)) is none

@@ -17,7 +17,6 @@ pub data Comparison { from_id: BuildId, to_id: BuildId, from: Text, to: Text, ou
 
 const max_suggestions = 3
 
-// Newer setups come first, so that they win a tie between chains.
 fn all_samples(db: State, user: User) -> List<Sample> {
   var grouped = Map<(SetupId, BuildId), List<Micros>>()
   for (_, timing) in access.timings(db, user) {
@@ -30,7 +29,6 @@ fn all_samples(db: State, user: User) -> List<Sample> {
     found.push(Sample { setup_id: ids.0, build_id: ids.1, values })
   }
 
-  found.sort_by(sample => (-Int(sample.setup_id), -Int(sample.build_id)))
   found
 }
 
