@@ -1,11 +1,7 @@
 # Notes
 
 ## Open questions
-- **Is there one keeper?** We allow several, so that the lab can go on while one is away. Keepers also manage the accounts, and there's no role above theirs.
-- **May a timing be added to a setup that has been replaced?** We say yes, since people type in yesterday's results. The form warns them.
-- **Which chain is used when several are equally short?** The one whose thinnest median rests on the most timings. If that ties too, newer setups are preferred.
-- **What if the keeper records a change late?** Timings that were entered meanwhile stay with the setup that their authors selected. The keeper can withdraw them, and their authors can enter them again.
-- **Is there one benchmark?** We assume so. A timing doesn't say which test was run.
+None.
 
 ## Rules that always hold
 Who may do what:
@@ -24,12 +20,20 @@ The log:
 
 Comparisons:
 - Timings from different setups are never compared directly. Each ratio is of two medians from one setup.
-- A comparison uses a shortest chain, and finds one whenever there is one.
+- A comparison finds a chain whenever there is one, and uses the one that comes first in this order:
+  1. The fewest links.
+  2. The most timings behind the chain's thinnest median. The counts behind its other medians play no part.
+  3. Newer setups. Read the chains from the end of whichever compared build was added later. At the first link where their setups differ, the setup that was started later wins, on whatever machine.
+  4. If the setups are the same throughout, read from that same end. At the first build that differs, the one added later wins.
 - A build's figure on a setup is the median of its timings there, leaving out those that are withdrawn.
 - Asking about two builds the other way round uses the same chain, backward.
 - A suggested measurement can be taken today, and taking it bridges the gap.
 
 ## Other rules
+- There may be several keepers. They also manage the accounts, and there's no role above theirs.
+- A setup that has been replaced still takes timings, and the form warns whoever enters them.
+- A change that's recorded late moves no timing. The keeper can withdraw those that were entered meanwhile, and their authors can enter them again.
+- There is one benchmark, so a timing doesn't say which test was run.
 - Two machines, or two builds, can't have the same name, whatever its case or spacing.
 - A retired machine gets no new setups, and isn't suggested for measurements. Its timings still count, and it can be put back in use.
 - A timing is above 0 and at most a billion microseconds, with up to three decimals. Up to 200 can be entered at once, and one that can't be read stops them all.
