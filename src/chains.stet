@@ -3,6 +3,9 @@
 // tie.
 import ../share/samples { Link, Sample }
 import ../share/values { BuildId, SetupId }
+import ./chain_order { comes_before, is_chain, is_first, is_thinner, rests_on, same_setups }
+
+part proofs/chains
 
 // The fewest links that reach a build, and the most support that so short a chain can have. A
 // chain's support is the fewest timings behind any of its medians.
@@ -10,20 +13,54 @@ data Route { length: Int, support: Int }
 
 // Gives the chain that comes first in NOTES.md's order, whatever order the samples are in.
 pub fn shortest(samples: [Sample], from: BuildId, to: BuildId) -> List<Link>? {
+  claim if result is some(chain) { is_chain(samples, chain, from, to) }
+  claim if from >= to { is_first(samples, result, from, to) }
+
   if from >= to { return search(samples, from, to) }
   backward = try search(samples, to, from)
   backward.reversed().map(link => link.reversed())
 }
 
+// Asking the other way round gives the same chain backward, or none both ways.
+pub proof fn is_same_both_ways(samples: [Sample], newer: BuildId, older: BuildId) {
+  require newer > older
+  claim shortest(samples, older, newer) == shortest(samples, newer, older).map(chain => {
+    chain.reversed().map(link => Link { from: link.to, to: link.from })
+  })
+}
+
 fn search(samples: [Sample], newer: BuildId, older: BuildId) -> List<Link>? {
+  claim if result is some(chain) { is_chain(samples, chain, newer, older) }
+  claim is_first(samples, result, newer, older)
+
   routes = routes_from(samples, older)
-  choices = choices_for_links(samples, routes, try routes.get(newer))
+  prove every other: List<Link> {
+    if is_chain(samples, other, newer, older) { routes.has(newer) }
+  } by {
+    follows_routes(samples, routes, other, newer, older, 0)
+  }
+
+  best = try routes.get(newer)
+  choices = choices_for_links(samples, routes, best)
   entries = newest_entries(choices, newer)
   var chain = List<Link>()
   for i, entry in entries {
+    invariant chain.size == i
+    invariant every j in 0..i {
+      chain[j].from == entries[j]
+        and choices[j].has(chain[j].to)
+        and chain[j].to.build_id == (entries.get(j + 1)?.build_id else older)
+    }
+
     next = entries.get(i + 1)?.build_id else older
     exit = choices[i].first_where(it => it.setup_id == entry.setup_id and it.build_id == next)
     chain.push(Link { from: entry, to: exit else never })
+  }
+
+  prove every other: List<Link> {
+    if is_chain(samples, other, newer, older) { not comes_before(other, chain) }
+  } by {
+    is_not_beaten(samples, routes, best, choices, entries, chain, other, newer, older)
   }
 
   chain
@@ -36,13 +73,30 @@ fn choices_for_links(
   routes: Map<BuildId, Route>,
   best: Route,
 ) -> List<List<Sample>> {
+  proved require no_link_improves(samples, routes)
+  claim result.size == best.length and has_every_choice(samples, routes, best, result)
+  claim every list in result {
+    every it in list { samples.has(it) and it.values.size >= best.support }
+  }
+
   usable = samples.filter(sample => {
     routes.get(sample.build_id) is some(route) and support_with(route, sample) >= best.support
   })
 
   links_left = fewest_links(usable, routes)
   var choices = List.filled(best.length, List<Sample>())
-  for sample in usable {
+  for at, sample in usable {
+    invariant choices.size == best.length
+    invariant every list in choices {
+      every it in list { usable.has(it) }
+    }
+
+    invariant every it in usable[..at] {
+      if links_left.get(it.setup_id) is some(n) and 0 <= n < best.length {
+        choices[best.length - 1 - n].has(it)
+      }
+    }
+
     left = links_left.get(sample.setup_id) else never
     if left < best.length { choices[best.length - 1 - left].push(sample) }
   }
@@ -53,8 +107,21 @@ fn choices_for_links(
 // Gives the sample that each link starts from. A link may start from any build on the setup before
 // it, so its setup is chosen first, and only then the build that the two setups share.
 fn newest_entries(choices: [List<Sample>], newer: BuildId) -> List<Sample> {
+  claim result.size == choices.size and are_newest(choices, result, newer)
+  claim every i, entry in result { choices[i].has(entry) and (i > 0 or entry.build_id == newer) }
+
   var entries = List<Sample>(), reached = Set.of([newer])
-  for samples in choices {
+  for at, samples in choices {
+    invariant entries.size == at and are_newest(choices, entries, newer)
+    invariant every i, it in entries { choices[i].has(it) and (i > 0 or it.build_id == newer) }
+    invariant if at == 0 {
+      every build: BuildId { reached.has(build) == (build == newer) }
+    } else {
+      every it in choices[at - 1] {
+        if it.setup_id == entries[at - 1].setup_id { reached.has(it.build_id) }
+      }
+    }
+
     onward = samples.filter(it => reached.has(it.build_id))
     entry = onward.max_by(it => (it.setup_id, it.build_id)) else never
     reached = Set.of(samples.filter(it => it.setup_id == entry.setup_id).map(it => it.build_id))
@@ -70,6 +137,18 @@ pub fn links_to_setups(samples: [Sample], start: BuildId) -> Map<SetupId, Int> {
 }
 
 fn fewest_links(samples: [Sample], routes: Map<BuildId, Route>) -> Map<SetupId, Int> {
+  claim every it in samples {
+    if routes.get(it.build_id) is some(route) {
+      result.get(it.setup_id) is some(links) and links <= route.length
+    }
+  }
+
+  claim every setup, links in result {
+    any it in samples {
+      it.setup_id == setup and routes.get(it.build_id)?.length == links
+    }
+  }
+
   var fewest = Map<SetupId, Int>()
   for sample in samples {
     route = routes.get(sample.build_id) else continue
@@ -83,9 +162,24 @@ fn support_with(route: Route, sample: Sample) -> Int { min(route.support, sample
 
 // Each round reaches the builds that are one link further away.
 fn routes_from(samples: [Sample], start: BuildId) -> Map<BuildId, Route> {
+  claim is_settled(samples, result, start)
+
   var routes = Map<BuildId, Route>(), length = 0
   routes[start] = Route { length: 0, support: Int.max_value() }
   loop {
+    invariant length >= 0 and routes.get(start) == Route { length: 0, support: Int.max_value() }
+    invariant every build, route in routes {
+      route.length <= length and (route.length > 0 or build == start)
+    }
+
+    invariant every a in samples {
+      every b in samples {
+        if a.setup_id == b.setup_id and routes.get(a.build_id)?.length != length {
+          is_crossed(routes, a, b)
+        }
+      }
+    }
+
     supports = supports_at(samples, routes, length)
     if supports.size == 0 { return routes }
     length += 1
@@ -96,6 +190,12 @@ fn routes_from(samples: [Sample], start: BuildId) -> Map<BuildId, Route> {
 // For each setup that measured a build which is `length` links away, gives the most support that a
 // chain can enter it with.
 fn supports_at(samples: [Sample], routes: Map<BuildId, Route>, length: Int) -> Map<SetupId, Int> {
+  claim every it in samples {
+    if routes.get(it.build_id) is some(route) and route.length == length {
+      result.get(it.setup_id) is some(most) and most >= support_with(route, it)
+    }
+  }
+
   var supports = Map<SetupId, Int>()
   for sample in samples {
     route = routes.get(sample.build_id) else continue
@@ -114,6 +214,15 @@ fn cross_setups(
   length: Int,
   edit routes: Map<BuildId, Route>,
 ) {
+  proved require every _, route in routes { route.length < length }
+  claim every build, route in old routes { routes.get(build) == route }
+  claim every build, route in routes { (old routes).has(build) or route.length == length }
+  claim every it in samples {
+    if supports.get(it.setup_id) is some(most) {
+      is_as_good(routes.get(it.build_id), length, min(most, it.values.size))
+    }
+  }
+
   for sample in samples {
     support = min(supports.get(sample.setup_id) else continue, sample.values.size)
     if routes.get(sample.build_id) is some(best)
