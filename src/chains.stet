@@ -11,7 +11,8 @@ part proofs/chains
 // chain's support is the fewest timings behind any of its medians.
 data Route { length: Int, support: Int }
 
-// Gives the chain that comes first in NOTES.md's order, whatever order the samples are in.
+// Gives the chain that comes first in NOTES.md's order, however the samples are sorted. That order
+// is read from the newer build, and `is_same_both_ways` covers asking from the older one.
 pub fn shortest(samples: [Sample], from: BuildId, to: BuildId) -> List<Link>? {
   claim if result is some(chain) { is_chain(samples, chain, from, to) }
   claim if from >= to { is_first(samples, result, from, to) }
@@ -168,10 +169,8 @@ fn routes_from(samples: [Sample], start: BuildId) -> Map<BuildId, Route> {
   routes[start] = Route { length: 0, support: Int.max_value() }
   loop {
     invariant length >= 0 and routes.get(start) == Route { length: 0, support: Int.max_value() }
-    invariant every build, route in routes {
-      route.length <= length and (route.length > 0 or build == start)
-    }
 
+    // Only the builds that were reached last have links left to follow.
     invariant every a in samples {
       every b in samples {
         if a.setup_id == b.setup_id and routes.get(a.build_id)?.length != length {

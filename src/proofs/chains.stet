@@ -99,10 +99,12 @@ proof fn follows_routes(
 
   if chain.size > 0 {
     follows_routes(samples, routes, chain[1..], chain[0].to.build_id, older, count)
-    prove is_crossed(routes, chain[0].to, chain[0].from)
   }
 }
 
+// No other chain is shorter or better supported. One that ties is made of `choices`, so wherever
+// its setups have been the same so far, its next link was among those that the newest was picked
+// from.
 proof fn is_not_beaten(
   samples: [Sample],
   routes: Map<BuildId, Route>,
@@ -141,6 +143,7 @@ proof fn is_not_beaten(
         if same_setups(other, chain, i) { is_no_newer(other[i].from, chain[i].from) }
       }
     } else {
+      // A chain that falls short of the best support loses by the second rule.
       prove is_thinner(other, chain)
     }
   }
