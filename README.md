@@ -6,7 +6,7 @@ A speed test log for a trading firm's lab. Developers type in how many microseco
 
 Open http://127.0.0.1:8081, and sign in with those as the first keeper. Then add a machine, and invite the developers under People. `stet run` prints each invitation in place of mailing it. It needs Node 22.15 or later, and `stet test` needs Chromium too. Any keeper can demote or disable another.
 
-Start reading at src/state.stet, which has the data and its rules, and src/chains.stet, which has the search. The page is in site/, and share/ has what both sides use.
+Start reading at src/state.stet, which has the data and its rules, and src/chains.stet, which has the search. src/chain_order.stet says which chain it has to find. The page is in site/, and share/ has what both sides use.
 
 ## What's proved, and what's tested
 Proved for every mutation:
@@ -14,11 +14,15 @@ Proved for every mutation:
 - A saved timing is never erased, and its setup, build, value and author never change.
 - Nobody adds a timing, a build or a setup in someone else's name. Only its author or a keeper changes a timing or a build.
 
-Checked on every call: both sides of each link in a chain are from one setup.
+Proved of the search's answer in any lab, given the timings that count:
+- Its chain joins the two builds, and each link has its two medians from one setup.
+- No other chain comes before it in NOTES.md's order, so it's a shortest one and ties fall as they should. It reports a gap only if there's no chain.
+- Asking the other way round gives the same chain, backward.
 
 Only tested:
 - A timing is first saved with the setup that was selected.
-- A chain is a shortest one, ties fall as NOTES.md says, and a suggestion bridges its gap. These are tried on generated labs, the first two against a slow model.
+- The search always ends with an answer, and a suggestion bridges its gap. These are tried on generated labs, the first against a slow model.
+- A later setup or build gets a higher id, which is how the search tells that it's newer.
 - Medians, gathering the timings that count, and multiplying the ratios, which is in floating point.
 - Who may see what, the accounts, and everything that the page shows.
 
