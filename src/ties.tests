@@ -1,8 +1,9 @@
 // Which of several chains the page shows, in labs that were worked out by hand.
 import test_tabs { BrowserTab, css }
 import server/scenarios { TestClient }
+import ../share/values { MachineId }
 import ./account { signed_in }
-import ./lab { add_build, add_machine, logged, measure }
+import ./lab { add_build, add_machine, latest_setup, logged, measure, replace_setup }
 import ./main { play }
 import ./timings
 
@@ -120,5 +121,16 @@ test "on the same setups, the chain through the later build is used" with test_t
 
     tab = keeper.open_tab("/?baseline=1&candidate=4")
     expect answer(tab) == "v1, osprey #1, v3, heron #1, v4: v4 takes 20.0% less time than v1"
+  })
+}
+
+test "the setup that was started later wins, though its machine is older" with test_tabs {
+  play(() => {
+    keeper = lab_with([("wren", "v1", 10, 1), ("wren", "v2", 9, 1)])
+    upgraded = replace_setup(keeper, latest_setup(keeper, MachineId(1)))
+    measure(keeper, upgraded, "v1", "10")
+    measure(keeper, upgraded, "v2", "11")
+    tab = keeper.open_tab("/?baseline=1&candidate=2")
+    expect answer(tab) == "v1, osprey #2, v2: v2 takes 10.0% more time than v1"
   })
 }
