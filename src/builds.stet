@@ -3,6 +3,7 @@ import calls { Edit }
 import fields
 import unicode
 import server/backend { Tx, User }
+import ../share/spelling
 import ../share/values { BuildId, Name, Note }
 import ./access
 import ./account
@@ -44,9 +45,14 @@ export mutation add(_user: User, edit db: State, edit tx: Tx, details: Details) 
   insert(edit db, tx, details)
 }
 
+// If an earlier release saved several builds of this name, the spacing has to say which is meant.
 pub fn find_or_add(edit db: State, tx: Tx, name: Name) -> BuildId {
-  if db.builds.find(it => it.name, unicode.name_key(name)) is some((id, _)) { return id }
-  insert(edit db, tx, Details { name, note: "" })
+  if db.builds.find(it => it.spaced_name, unicode.name_key(name)) is some((id, _)) { return id }
+  match db.builds.all_with_key(it => it.name, spelling.key_of(name)).keys() {
+    [] => insert(edit db, tx, Details { name, note: "" })
+    [id] => id
+    else => fail calls.invalid("Several builds have that name. Choose one from the list.")
+  }
 }
 
 fn insert(edit db: State, tx: Tx, details: Details) -> BuildId {
@@ -72,8 +78,18 @@ export mutation update(
 }
 
 fn check_name_is_free(db: State, id: BuildId, name: Str) {
-  (holder_id, holder) = db.builds.find(it => it.name, unicode.name_key(name)) else return
-  if holder_id != id {
-    fail calls.invalid("There's already a build called {holder.name}.", field: "name")
+  holder = other_called(db, id, name) else return
+  fail calls.invalid("There's already a build called {holder.name}.", field: "name")
+}
+
+// A build may keep its name, even if an earlier release let another have it with other spacing.
+fn other_called(db: State, id: BuildId, name: Str) -> Build? {
+  if db.builds.find(it => it.spaced_name, unicode.name_key(name)) is some((holder_id, holder))
+      and holder_id != id {
+    return holder
   }
+
+  key = spelling.key_of(name)
+  if db.builds.get(id) is some(own) and spelling.key_of(own.name) == key { return none }
+  db.builds.all_with_key(it => it.name, key).values().first()
 }

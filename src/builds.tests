@@ -1,8 +1,10 @@
 import test_tabs { css }
+import server/saved_state
 import server/scenarios
 import ./account { joined, signed_in }
 import ./lab { add_build }
 import ./main { play }
+import ./state { empty_state }
 
 with scenarios
 
@@ -31,6 +33,35 @@ test "no two builds have one name" {
     expect ann.send(renaming(v2, "v2", "v1")) fails e
       and e.message == "There's already a build called v1."
   })
+}
+
+test "spacing doesn't make another name, but a build's own can be respaced" {
+  play(() => {
+    ann = joined("ann")
+    (first, other) = (add_build(ann, "lab 1"), add_build(ann, "v2"))
+    for name in ["lab  1", "lab1", "LAB\u{a0}1"] {
+      expect add_build(ann, name) fails e and e.message == "There's already a build called lab 1."
+      expect ann.send(renaming(other, "v2", Name(name))) fails e
+        and e.message == "There's already a build called lab 1."
+    }
+
+    expect ann.send(renaming(first, "lab 1", "Lab1")).name == "Lab1"
+  })
+}
+
+test "builds that were saved under one name keep it, and timings aren't guessed between them" {
+  var db = empty_state()
+  tx = saved_state.fake_tx("ann", Moment.epoch())
+  build = Build { name: "lab 1", note: "", author_id: "ann", added_at: Moment.epoch() }
+  db.builds.insert(BuildId(1), build)
+  db.builds.insert(BuildId(2), Build { ..build, name: "lab1" })
+
+  expect check_name_is_free(db, BuildId(2), each("lab1", "lab 2")) succeeds
+  expect check_name_is_free(db, BuildId(2), "lab 1") fails _
+  expect check_name_is_free(db, BuildId(3), "l ab1") fails _
+  expect find_or_add(edit db, tx, "Lab 1") == BuildId(1)
+  expect find_or_add(edit db, tx, "Lab1") == BuildId(2)
+  expect find_or_add(edit db, tx, "l ab1") fails e and e.message.starts_with("Several builds")
 }
 
 test "only its author or a keeper edits a build" with test_tabs {

@@ -2,6 +2,7 @@
 import calls { Edit }
 import unicode
 import server/backend { Staff, Tx, User }
+import ../share/spelling
 import ../share/values { Description, MachineId, Name }
 import ./access
 import ./setups { ShownSetup }
@@ -53,8 +54,18 @@ export mutation set_retired(keeper: Staff, edit db: State, id: MachineId, is_ret
 }
 
 fn check_name_is_free(db: State, id: MachineId, name: Str) {
-  (holder_id, holder) = db.machines.find(it => it.name, unicode.name_key(name)) else return
-  if holder_id != id {
-    fail calls.invalid("There's already a machine called {holder.name}.", field: "name")
+  holder = other_called(db, id, name) else return
+  fail calls.invalid("There's already a machine called {holder.name}.", field: "name")
+}
+
+// A machine may keep its name, even if an earlier release let another have it with other spacing.
+fn other_called(db: State, id: MachineId, name: Str) -> Machine? {
+  if db.machines.find(it => it.spaced_name, unicode.name_key(name)) is some((holder_id, holder))
+      and holder_id != id {
+    return holder
   }
+
+  key = spelling.key_of(name)
+  if db.machines.get(id) is some(own) and spelling.key_of(own.name) == key { return none }
+  db.machines.all_with_key(it => it.name, key).values().first()
 }

@@ -3,6 +3,7 @@ import server/scenarios { anonymous }
 import ./account { joined, signed_in }
 import ./lab { add_machine, replace_setup }
 import ./main { play }
+import ./state { empty_state }
 
 with scenarios
 
@@ -21,6 +22,30 @@ test "a keeper adds a machine, but not two of one name" with test_tabs {
     tab.click("Cancel")
     expect tab.texts(css(".card h2")) == ["osprey"] and tab.is_visible("Kernel 6.1")
   })
+}
+
+test "spacing doesn't make another name, but a machine's own can be respaced" {
+  play(() => {
+    keeper = signed_in("keeper")
+    (first, other) = (add_machine(keeper, "lab 1"), add_machine(keeper, "heron"))
+    refusal = "There's already a machine called lab 1."
+    for name in ["lab  1", "lab1", "LAB\u{a0}1"] {
+      expect add_machine(keeper, name) fails e and e.message == refusal
+      renaming = Server.machines.rename(other.machine_id, Edit.of("heron", Name(name)))
+      expect keeper.send(renaming) fails e and e.message == refusal
+    }
+
+    expect keeper.send(Server.machines.rename(first.machine_id, Edit.of("lab 1", "Lab1"))) == "Lab1"
+  })
+}
+
+test "machines that were saved under one name keep it, and no other gets it" {
+  var db = empty_state()
+  db.machines.insert(MachineId(1), Machine { name: "lab 1" })
+  db.machines.insert(MachineId(2), Machine { name: "lab1" })
+  expect check_name_is_free(db, MachineId(2), each("lab1", "lab 2")) succeeds
+  expect check_name_is_free(db, MachineId(2), "lab 1") fails _
+  expect check_name_is_free(db, MachineId(3), "l ab1") fails _
 }
 
 test "the list shows each machine's latest setup, with retired machines last" with test_tabs {

@@ -5,6 +5,7 @@ import server/members
 import server/saved_state { Tx }
 import server/store
 import ../share/micros { Micros }
+import ../share/spelling
 import ../share/values { BuildId, Description, MachineId, Name, Note, SetupId, TimingId }
 import ./roles { Role }
 
@@ -13,11 +14,14 @@ pub type UserName = Text
 
 pub data Machine { name: Name, is_retired: Bool = false }
 
-pub data MachineIndexes { name: store.Index<Text> }
+// Earlier releases saved names that differ only in their spacing, and the store wouldn't open on
+// those if `name` were unique. So `rules` keeps a name from being given twice, here and for builds.
+pub data MachineIndexes { name: store.Index<Text>, spaced_name: store.Index<Text> }
 
 pub MachineIndexes is store.Indexes<MachineId, Machine> {
   fn add_keys(edit self, _id: MachineId, machine: Machine) {
-    @name.add_unique(unicode.name_key(machine.name))
+    @name.add(spelling.key_of(machine.name))
+    @spaced_name.add_unique(unicode.name_key(machine.name))
   }
 }
 
@@ -39,11 +43,12 @@ pub SetupIndexes is store.Indexes<SetupId, Setup> {
 
 pub data Build { name: Name, note: Note, author_id: Text, added_at: Moment }
 
-pub data BuildIndexes { name: store.Index<Text> }
+pub data BuildIndexes { name: store.Index<Text>, spaced_name: store.Index<Text> }
 
 pub BuildIndexes is store.Indexes<BuildId, Build> {
   fn add_keys(edit self, _id: BuildId, build: Build) {
-    @name.add_unique(unicode.name_key(build.name))
+    @name.add(spelling.key_of(build.name))
+    @spaced_name.add_unique(unicode.name_key(build.name))
   }
 }
 
@@ -114,6 +119,14 @@ pub State is saved_state.Stored {
     kept_machines = tx.keeps_rule("only a keeper changes a machine", is_keeper or same_machines)
     proved require kept_machines
 
+    machines_differ = machines.all_new_values(
+      before.machines,
+      machine => spelling.key_of(machine.name),
+      name => machines.count_by(it => it.name, name) <= 1,
+    )
+    kept_machine_names = tx.keeps_rule("a machine isn't given another's name", machines_differ)
+    proved require kept_machine_names
+
     same_setups = setups.all_changes(before.setups, (_, _, _) => false)
     kept_setups =
       tx.keeps_rule("only a keeper starts or corrects a setup", is_keeper or same_setups)
@@ -141,6 +154,14 @@ pub State is saved_state.Stored {
       own_builds,
     )
     proved require kept_builds
+
+    builds_differ = builds.all_new_values(
+      before.builds,
+      build => spelling.key_of(build.name),
+      name => builds.count_by(it => it.name, name) <= 1,
+    )
+    kept_build_names = tx.keeps_rule("a build isn't given another's name", builds_differ)
+    proved require kept_build_names
 
     own_timings = timings.all_new_values(
       before.timings,

@@ -16,6 +16,8 @@ const anns_timing = Timing {
   recorded_at: Moment.epoch(),
 }
 
+pub fn empty_state() -> State { State {} }
+
 fn sample_state() -> State {
   var sample = State {}
   sample.machines.insert(osprey, Machine { name: "osprey" })
@@ -109,4 +111,11 @@ test "a timing's setup and build exist" {
   )
   expect not is_allowed("ann", db => db.add_timing(stray))
   expect not is_allowed(each("ann", "kim"), db => db.builds.remove(v1))
+}
+
+test "a machine or a build isn't given another's name" {
+  (machine, build) = (Machine { name: "Os prey" }, build_by("kim", "V 1"))
+  expect not is_allowed("kim", db => db.machines.put(MachineId(2), machine))
+  expect not is_allowed("kim", db => db.builds.put(BuildId(3), build))
+  expect not is_allowed("ann", db => db.builds.put(v2, build_by("ann", "v 1")))
 }

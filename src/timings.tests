@@ -120,3 +120,17 @@ test "no setup is selected for anyone, and a mistake is explained" with test_tab
     expect tab.value("Timings in microseconds") == "12,5"
   })
 }
+
+test "a build's name that's typed with other spacing is that build" with test_tabs {
+  play(() => {
+    keeper = signed_in("keeper")
+    setup = add_machine(keeper, "osprey")
+    measure(keeper, setup, "rc 1", "10")
+    tab = keeper.open_tab("/record?setup={setup.id}")
+    tab.type("Build", "RC1")
+    expect tab.texts(css("[role=option]")) == ["rc 1"]
+    tab.type("Timings in microseconds", "11")
+    tab.click("Save timings")
+    expect logged(keeper).map(entry => entry.build) == ["rc 1", "rc 1"]
+  })
+}

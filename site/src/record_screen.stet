@@ -5,6 +5,7 @@ import text_search
 import widgets/combobox
 import widgets/toasts
 import ../../share/micros
+import ../../share/spelling
 import ../../share/values { BuildId, Name, Note, SetupId }
 import ../../src/builds
 import ../../src/machines { ShownMachine }
@@ -23,8 +24,7 @@ view RecordScreen(
   live known = await Server.builds.list()
   var build_name = Text(build)
   var typed = ""
-  live matches =
-    @known.map(it => Text(it.name)).filter(name => text_search.contains(name, @build_name))
+  live matches = @known.map(it => Text(it.name)).filter(name => is_offered(name, @build_name))
 
   action save(note: Note) {
     skip if running
@@ -79,6 +79,11 @@ view RecordScreen(
       <footer><button class="primary">"Save timings"</button></footer>
     </form>
   }
+}
+
+// The server ignores spacing, so this has to, or the form would call a known build new.
+fn is_offered(name: Str, typed: Str) -> Bool {
+  text_search.contains(spelling.without_spacing(name), spelling.without_spacing(typed))
 }
 
 fn preview(typed: Str) -> Text {

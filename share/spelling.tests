@@ -1,0 +1,9 @@
+test "case and spacing make no difference to a name" {
+  name = each("lab1", "lab 1", "lab  1", " L a B 1 ", "lab\t1", "lab\u{a0}1", "lab\u{200b}1")
+  expect key_of(name) == "lab1"
+}
+
+test "anything else does" {
+  names = ["lab1", "lab-1", "lab_1", "lab.1", "lab01", "láb1"]
+  expect Set.of(names.map(name => key_of(name))).size == names.size
+}
