@@ -15,6 +15,8 @@ Who may do what:
 The log:
 - A timing always stays with the setup that its author selected, even if a new one starts while they type.
 - A timing's value, build and author never change, and it's never erased. A wrong one is withdrawn.
+- A withdrawn timing names whoever withdrew it.
+- A machine's setups are numbered 1, 2, 3, in the order that they were started.
 - A setup stays with its machine, and is never erased. Only its description can be corrected.
 - Every timing is of a build and on a setup that exist.
 

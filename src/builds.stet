@@ -56,7 +56,7 @@ pub fn find_or_add(edit db: State, tx: Tx, name: Name) -> BuildId {
 }
 
 fn insert(edit db: State, tx: Tx, details: Details) -> BuildId {
-  id = BuildId(db.builds.size() + 1)
+  id = BuildId(Int(db.builds.all().keys().max() else BuildId(0)) + 1)
   Details { name, note } = details
   check_name_is_free(db, id, name)
   db.builds.insert(id, Build { name, note, author_id: tx.user_id, added_at: tx.now })

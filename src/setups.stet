@@ -70,7 +70,8 @@ export mutation start(
 }
 
 pub fn begin(edit db: State, tx: Tx, machine_id: MachineId, description: Description) -> SetupId {
-  (id, number) = (SetupId(db.setups.size() + 1), count(db, machine_id) + 1)
+  id = SetupId(Int(db.setups.all().keys().max() else SetupId(0)) + 1)
+  number = count(db, machine_id) + 1
   db.setups.insert(id, Setup {
     machine_id,
     number,

@@ -144,6 +144,25 @@ pub State is saved_state.Stored {
     )
     proved require kept_history
 
+    on_working_machine = setups.all_new_values(
+      before.setups,
+      setup => setup.machine_id,
+      id => machines.get(id)?.is_retired != true,
+    )
+    kept_retired = tx.keeps_rule("a retired machine gets no new setup", on_working_machine)
+    proved require kept_retired
+
+    numbered_in_turn = setups.all_new_values(
+      before.setups,
+      setup => (setup.machine_id, setup.number),
+      ((id, number)) => {
+        number == before.setups.count_by(it => it.machine, id) + 1
+          and setups.count_by(it => it.machine, id) <= number
+      },
+    )
+    kept_numbers = tx.keeps_rule("a machine's setups are numbered 1, 2, 3", numbered_in_turn)
+    proved require kept_numbers
+
     own_builds = builds.all_changes(before.builds, (_, old_build, new_build) => {
       author_id = old_build?.author_id else tx.user_id
       new_build?.author_id == author_id and (is_keeper or author_id == tx.user_id)
@@ -178,6 +197,14 @@ pub State is saved_state.Stored {
     )
     proved require kept_authors
 
+    by_caller = timings.all_new_values(
+      before.timings,
+      timing => timing.withdrawn_by,
+      id => id is none or id == tx.user_id,
+    )
+    kept_withdrawals = tx.keeps_rule("a timing is withdrawn in the caller's name", by_caller)
+    proved require kept_withdrawals
+
     timings_stay = timings.all_changes(before.timings, (_, old_timing, new_timing) => {
       earlier = old_timing else return true
       new_timing is some(saved) and saved == Timing { ..earlier, withdrawn_by: saved.withdrawn_by }
@@ -185,6 +212,19 @@ pub State is saved_state.Stored {
 
     kept_timings = tx.keeps_rule("a timing keeps its setup, its build and its value", timings_stay)
     proved require kept_timings
+
+    // The order of chains rests on this.
+    setup_ids_rise = setups.all_changes(before.setups, (id, old_setup, _) => {
+      old_setup is not none or before.setups.all().keys().all(earlier => earlier < id)
+    })
+
+    build_ids_rise = builds.all_changes(before.builds, (id, old_build, _) => {
+      old_build is not none or before.builds.all().keys().all(earlier => earlier < id)
+    })
+
+    kept_ids =
+      tx.keeps_rule("a later setup or build gets a higher id", setup_ids_rise and build_ids_rise)
+    proved require kept_ids
   }
 
   // These are proved too, and a release tests them on the rows that it starts with.

@@ -4,6 +4,7 @@
 const osprey = MachineId(1)
 const first_setup = SetupId(1)
 const second_setup = SetupId(2)
+const third_setup = SetupId(3)
 const v1 = BuildId(1)
 const v2 = BuildId(2)
 
@@ -22,7 +23,7 @@ fn sample_state() -> State {
   var sample = State {}
   sample.machines.insert(osprey, Machine { name: "osprey" })
   sample.setups.insert(first_setup, setup_by("kim"))
-  sample.setups.insert(second_setup, Setup { ..setup_by("kim"), number: 2 })
+  sample.setups.insert(second_setup, setup_by("kim", 2))
   sample.builds.insert(v1, build_by("ann", "v1"))
   sample.builds.insert(v2, build_by("ann", "v2"))
   sample.add_timing(anns_timing)
@@ -33,18 +34,22 @@ fn build_by(author_id: Str, name: Name) -> Build {
   Build { name, note: "", author_id, added_at: Moment.epoch() }
 }
 
-fn setup_by(keeper_id: Str) -> Setup {
-  Setup { machine_id: osprey, number: 1, description: "New", keeper_id, started_at: Moment.epoch() }
+fn setup_by(keeper_id: Str, number: Int = 1) -> Setup {
+  Setup { machine_id: osprey, number, description: "New", keeper_id, started_at: Moment.epoch() }
 }
 
 // Kim is the keeper, and anyone else is a developer.
-fn is_allowed(user_id: Str, make_edit: fn(edit State)) -> Bool {
+fn broken_rule(user_id: Str, make_edit: fn(edit State)) -> Text? {
   role = if user_id == "kim" { Role.keeper } else { Role.developer }
   before = sample_state()
   var after = copy before, tx = saved_state.fake_tx(user_id, Moment.epoch(), role.rank())
   make_edit(edit after)
   saved_state.run_rules(before, after, edit tx)
-  tx.broken_rule is none
+  tx.broken_rule.map(error => Text(error.text()))
+}
+
+fn is_allowed(user_id: Str, make_edit: fn(edit State)) -> Bool {
+  broken_rule(user_id, make_edit) is none
 }
 
 test "only a keeper sets someone else's name" {
@@ -59,15 +64,21 @@ test "only a keeper changes a machine" {
 }
 
 test "only a keeper starts a setup, and only in their own name" {
-  expect is_allowed("kim", db => db.setups.put(SetupId(9), setup_by("kim")))
-  expect not is_allowed(each("ann", "kim"), db => db.setups.put(SetupId(9), setup_by("ann")))
+  expect is_allowed("kim", db => db.setups.put(SetupId(9), setup_by("kim", 3)))
+  expect not is_allowed(each("ann", "kim"), db => db.setups.put(SetupId(9), setup_by("ann", 3)))
 }
 
 test "only a setup's description changes" {
   corrected = Setup { ..setup_by("kim"), description: "Old" }
   expect is_allowed("kim", db => db.setups.put(first_setup, corrected))
   expect not is_allowed("ann", db => db.setups.put(first_setup, corrected))
-  expect not is_allowed("kim", db => db.setups.put(first_setup, Setup { ..corrected, number: 2 }))
+  altered = each(
+    Setup { ..corrected, number: 2 },
+    Setup { ..corrected, machine_id: MachineId(2) },
+    Setup { ..corrected, keeper_id: "ann" },
+  )
+  expect broken_rule("kim", db => db.setups.put(first_setup, altered))
+    == "a setup is in its keeper's name, and only its description changes"
   expect not is_allowed("kim", db => db.setups.remove(first_setup))
 }
 
@@ -118,4 +129,39 @@ test "a machine or a build isn't given another's name" {
   expect not is_allowed("kim", db => db.machines.put(MachineId(2), machine))
   expect not is_allowed("kim", db => db.builds.put(BuildId(3), build))
   expect not is_allowed("ann", db => db.builds.put(v2, build_by("ann", "v 1")))
+}
+
+test "a timing is withdrawn in the caller's name" {
+  rule = "a timing is withdrawn in the caller's name"
+  blamed = Timing { ..anns_timing, withdrawn_by: "bo" }
+  expect broken_rule(each("ann", "kim"), db => db.put_timing(TimingId(1), blamed)) == rule
+  expect broken_rule("ann", db => db.add_timing(blamed)) == rule
+}
+
+test "a retired machine gets no new setup" {
+  retired = Machine { name: "osprey", is_retired: true }
+  expect is_allowed("kim", db => db.machines.put(osprey, retired))
+  broken = broken_rule("kim", db => {
+    db.machines.put(osprey, retired)
+    db.setups.put(third_setup, setup_by("kim", 3))
+  })
+
+  expect broken == "a retired machine gets no new setup"
+}
+
+test "a machine's setups are numbered 1, 2, 3" {
+  rule = "a machine's setups are numbered 1, 2, 3"
+  out_of_turn = setup_by("kim", each(0, 1, 2, 4))
+  expect broken_rule("kim", db => db.setups.put(third_setup, out_of_turn)) == rule
+  twice = broken_rule("kim", db => {
+    for id in [third_setup, SetupId(4)] { db.setups.put(id, setup_by("kim", 3)) }
+  })
+
+  expect twice == rule
+}
+
+test "a later setup or build gets a higher id" {
+  rule = "a later setup or build gets a higher id"
+  expect broken_rule("kim", db => db.setups.put(SetupId(0), setup_by("kim", 3))) == rule
+  expect broken_rule("ann", db => db.builds.put(BuildId(0), build_by("ann", "v3"))) == rule
 }
