@@ -16,10 +16,50 @@ pub data Unreadable { message: Text }
 // Returns the middle value, or halfway between the middle two.
 pub fn median(values: [Micros]) -> Median {
   require not values.is_empty()
+  claim is_median(result, values)
+
+  // However wild a few runs are, no more than half lie on either side of the figure.
+  claim 2 * values.count(value => value.units * 10 < result.units) <= values.size
+  claim 2 * values.count(value => value.units * 10 > result.units) <= values.size
 
   sorted = values.sorted()
   (low, high) = (sorted[(sorted.size - 1) / 2], sorted[sorted.size / 2])
+  proof splits_at(sorted, (sorted.size - 1) / 2)
+  proof splits_at(sorted, sorted.size / 2)
+  prove is_lower_middle(low, values) and is_upper_middle(high, values)
   Median.units((low.units + high.units) * 5)
+}
+
+// This counts the values where `median` sorts them. A Median has ten units to a timing's one.
+pub spec fn is_median(figure: Median, values: [Micros]) -> Bool {
+  any low in values {
+    any high in values {
+      is_lower_middle(low, values)
+        and is_upper_middle(high, values)
+        and 2 * figure.units == 10 * (low.units + high.units)
+    }
+  }
+}
+
+spec fn is_lower_middle(middle: Micros, values: [Micros]) -> Bool {
+  2 * values.count(it => it < middle) < values.size
+    and 2 * values.count(it => it > middle) <= values.size
+}
+
+spec fn is_upper_middle(middle: Micros, values: [Micros]) -> Bool {
+  2 * values.count(it => it < middle) <= values.size
+    and 2 * values.count(it => it > middle) < values.size
+}
+
+// In a sorted list, all that's less than an item comes before it, and all that's greater, after.
+proof fn splits_at(sorted: [Micros], at: Int) {
+  require 0 <= at < sorted.size
+  require every i in 0..sorted.size {
+    every j in i..sorted.size { sorted[i] <= sorted[j] }
+  }
+
+  claim sorted.count(it => it < sorted[at]) <= at
+  claim sorted.count(it => it > sorted[at]) < sorted.size - at
 }
 
 // Reads timings such as "12.4, 12.6 13µs". A comma inside a number is refused, since "1,250" could

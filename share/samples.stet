@@ -4,7 +4,12 @@ import ./values { BuildId, SetupId }
 
 pub data Sample { build_id: BuildId, setup_id: SetupId, values: List<Micros> } where values.size > 0
 
-pub fn Sample.median(self) -> Median { micros.median(@values) }
+pub fn Sample.median(self) -> Median {
+  claim micros.is_median(result, @values)
+
+  micros.median(@values)
+}
+
 pub fn Sample.fastest(self) -> Micros { @values.min() else never }
 pub fn Sample.slowest(self) -> Micros { @values.max() else never }
 
