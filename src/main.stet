@@ -14,6 +14,11 @@ import server/saved_state
 import ./people
 import ./routes
 import ./state { database }
+import ./timings
+
+// So the claims on these two mutations cover every timing that's saved.
+claim never uses state.State.add_timing except [timings.record]
+claim never uses state.State.put_timing except [timings.set_withdrawn]
 
 fn main() {
   system.private_file_modes()  // so that this machine's other users can't read what it saves

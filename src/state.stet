@@ -84,6 +84,16 @@ pub fn State.timings_for(self, _user: User) -> read store.Table<TimingId, Timing
   @timings
 }
 
+pub spec fn State.timing(self, id: TimingId) -> Timing? { @timings.row(id) }
+
+// Whether the timings that follow those of `before` have just these values.
+pub spec fn State.has_added(self, before: State, values: [Micros]) -> Bool {
+  count = before.timings.count_in(:all)
+  @timings.count_in(:all) == count + values.size and every id: TimingId {
+    if count < Int(id) <= count + values.size { @timing(id)?.micros == values[Int(id) - count - 1] }
+  }
+}
+
 pub fn State.add_timing(edit self, take timing: Timing) {
   @timings.insert(TimingId(@timings.size() + 1), timing)
 }

@@ -2,9 +2,11 @@
 import calls
 import server/backend { Tx, User }
 import ../share/micros
+import ../share/spelling
 import ../share/values { BuildId, Name, Note, SetupId, TimingId }
 import ./access
 import ./builds
+import ./roles { Role }
 import ./state { State, Timing }
 
 // `build` is a name, and is added if it's new. `timings` is one or more values, as they were typed.
@@ -18,6 +20,27 @@ export mutation record(
   timings: Text,
   note: Note,
 ) -> BuildId {
+  // Each timing that's added counts, and is on the selected setup, for the build that was named.
+  claim if succeeds {
+    every id: TimingId {
+      if (old db).timing(id) is none and db.timing(id) is some(added) {
+        added.setup_id == setup_id and added.build_id == result and added.withdrawn_by is none
+      }
+    }
+  }
+
+  claim if succeeds {
+    db.builds.row(result) is some(named) and spelling.key_of(named.name) == spelling.key_of(build)
+  }
+
+  // One is added for each value that was typed, and no more.
+  claim if succeeds { db.has_added(old db, micros.read_all(timings)) }
+
+  // Any setup takes timings, even one that has been replaced or retired.
+  claim if micros.read_all(timings) returns _ and old db.setups.has(setup_id) {
+    succeeds or old db.builds.count_by(it => it.name, spelling.key_of(build)) > 1
+  }
+
   values = micros.read_all(timings) catch e { fail calls.invalid(e.message, field: "timings") }
   _ = access.setup(db, user, setup_id)
   build_id = builds.find_or_add(edit db, tx, build)
@@ -43,6 +66,15 @@ export mutation set_withdrawn(
   id: TimingId,
   is_withdrawn: Bool,
 ) {
+  claim succeeds
+    == ((old db).timing(id) is some(saved)
+      and (saved.author_id == old tx.user_id or old tx.role >= Role.keeper.rank()))
+  claim if succeeds {
+    db.timing(id) is some(saved) and (saved.withdrawn_by is not none) == is_withdrawn
+  }
+
+  claim every other: TimingId { other == id or db.timing(other) == (old db).timing(other) }
+
   var timing = access.timing_to_change(db, user, tx, id)
   if timing.is_withdrawn() == is_withdrawn { return }
   timing.withdrawn_by = if is_withdrawn { tx.user_id } else { none }
