@@ -2,12 +2,12 @@
 import server/backend { User }
 import ../share/micros { Micros }
 import ../share/samples { Link, Sample }
-import ../share/values { BuildId, SetupId }
+import ../share/values { BuildId, SetupId, TimingId }
 import ./access
 import ./bridges
 import ./chains
 import ./setups { ShownSetup }
-import ./state { State }
+import ./state { State, Timing }
 
 // `from` and `to` are the names of the link's builds.
 pub data Step { link: Link, setup: ShownSetup, from: Text, to: Text }
@@ -17,9 +17,41 @@ pub data Comparison { from_id: BuildId, to_id: BuildId, from: Text, to: Text, ou
 
 const max_suggestions = 3
 
+// The values of the timings that count for one build on one setup.
+spec fn counted(log: [(TimingId, Timing)], setup_id: SetupId, build_id: BuildId) -> List<Micros> {
+  log
+    .filter(
+      ((_, it)) => it.setup_id == setup_id and it.build_id == build_id and it.withdrawn_by is none
+    )
+    .map(((_, it)) => it.micros)
+}
+
 fn all_samples(db: State, user: User) -> List<Sample> {
+  // A sample has exactly the timings that count for its setup and build.
+  claim every sample in result {
+    sample.values == counted(db.saved_timings(), sample.setup_id, sample.build_id)
+  }
+
+  // No timing is left out unless it's withdrawn.
+  claim every (_, timing) in db.saved_timings() {
+    timing.withdrawn_by is not none or any sample in result {
+      sample.setup_id == timing.setup_id and sample.build_id == timing.build_id
+    }
+  }
+
+  log = access.timings(db, user)
   var grouped = Map<(SetupId, BuildId), List<Micros>>()
-  for (_, timing) in access.timings(db, user) {
+  for at, (_, timing) in log {
+    invariant every setup_id: SetupId {
+      every build_id: BuildId {
+        (grouped.get((setup_id, build_id)) else []) == counted(log[..at], setup_id, build_id)
+      }
+    }
+
+    invariant every (_, it) in log[..at] {
+      it.withdrawn_by is not none or grouped.has((it.setup_id, it.build_id))
+    }
+
     if timing.is_withdrawn() { continue }
     grouped.get_or_insert((timing.setup_id, timing.build_id), []).push(timing.micros)
   }
@@ -39,6 +71,31 @@ export query compare(
   baseline: BuildId?,
   candidate: BuildId?,
 ) -> Comparison? {
+  claim if succeeds { (result is none) == (db.builds.size() < 2) }
+
+  // It's about the builds that were asked for, under their own names.
+  claim if succeeds and result is some(pair) {
+    (baseline is none or baseline == pair.from_id)
+      and (candidate is none or candidate == pair.to_id)
+      and is_called(db, pair.from_id, pair.from)
+      and is_called(db, pair.to_id, pair.to)
+  }
+
+  // It has the search's chain, and a gap only if the search found none.
+  claim if succeeds and result is some(pair) {
+    links_of(pair.outcome) == chains.shortest(all_samples(db, user), pair.from_id, pair.to_id)
+  }
+
+  // No link is shown under another setup, or under other builds' names.
+  claim if succeeds and result is some(pair) and pair.outcome is :chain(steps) {
+    every step in steps {
+      step.link.from.setup_id == step.setup.id
+        and step.link.to.setup_id == step.setup.id
+        and is_called(db, step.link.from.build_id, step.from)
+        and is_called(db, step.link.to.build_id, step.to)
+    }
+  }
+
   [newest, previous, ..] = access.build_ids(db, user).reversed() else return none
   (from_id, to_id) = (baseline else previous, candidate else newest)
   (from, to) = (name_of(db, user, from_id), name_of(db, user, to_id))
@@ -50,6 +107,13 @@ export query compare(
 
   Comparison { from_id, to_id, from, to, outcome }
 }
+
+spec fn links_of(outcome: Outcome) -> List<Link>? {
+  :chain(steps) = outcome else return none
+  steps.map(step => step.link)
+}
+
+spec fn is_called(db: State, id: BuildId, name: Str) -> Bool { db.builds.row(id)?.name == name }
 
 fn name_of(db: State, user: User, id: BuildId) -> Text { access.build(db, user, id).name }
 

@@ -84,7 +84,9 @@ pub fn State.timings_for(self, _user: User) -> read store.Table<TimingId, Timing
   @timings
 }
 
+// These are for claims, which never run, and so can't show anyone a timing.
 pub spec fn State.timing(self, id: TimingId) -> Timing? { @timings.row(id) }
+pub spec fn State.saved_timings(self) -> List<(TimingId, Timing)> { @timings.entries() }
 
 // Whether the timings that follow those of `before` have just these values.
 pub spec fn State.has_added(self, before: State, values: [Micros]) -> Bool {
