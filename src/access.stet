@@ -23,6 +23,11 @@ pub fn machine(db: State, _user: User, id: MachineId) -> Machine {
 }
 
 pub fn setups_of(db: State, _user: User, id: MachineId) -> List<SetupId> {
+  claim every setup_id in result { db.setups.row(setup_id)?.machine_id == id }
+  claim every setup_id: SetupId {
+    if db.setups.row(setup_id)?.machine_id == id { result.has(setup_id) }
+  }
+
   db.setups.all_with_key(it => it.machine, id).keys()
 }
 

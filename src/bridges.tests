@@ -1,4 +1,4 @@
-import ./chains { Drawn, Small, lab_of, sample_of }
+import ./chains { Drawn, Small, lab_in_rows, lab_of, sample_of }
 
 test "each bridge gives the chain it promises, and has no needless measurement" (
   drawn: List<Drawn>,
@@ -6,10 +6,20 @@ test "each bridge gives the chain it promises, and has no needless measurement" 
   b: Small,
 ) {
   // A few samples are enough, and more would seldom leave a gap.
-  (lab, from, to) = (lab_of(drawn[..min(drawn.size, 9)]), BuildId(a), BuildId(b))
+  check_bridges(lab_of(drawn[..min(drawn.size, 9)]), 3, BuildId(a), BuildId(b))
+}
+
+test "so does each bridge in a large lab, where the chains are long" (seed: u32) {
+  // Without one setup in four, the rows fall apart into several long runs.
+  lab = lab_in_rows(seed, 15).filter(sample => Int(sample.setup_id) % 4 != 0)
+  for build in 2..=5 { check_bridges(lab, 30, BuildId(1), BuildId(build)) }
+}
+
+fn check_bridges(lab: List<Sample>, setups_in_use: Size, from: BuildId, to: BuildId) {
   if chains.shortest(lab, from, to) is not none { return }
-  bridges = between(lab, [SetupId(1), SetupId(2), SetupId(3)], from, to)
-  expect bridges.map(bridge => Int(bridge.setup_id)).sorted() == [1, 2, 3]
+  in_use = List.filled_by(setups_in_use, i => SetupId(i + 1))
+  bridges = between(lab, in_use, from, to)
+  expect bridges.map(bridge => bridge.setup_id).sorted() == in_use
   for bridge in bridges {
     added = bridge.builds.map(build => sample_of(Int(build), Int(bridge.setup_id)))
     expect chains.shortest(lab + added, from, to)?.size == bridge.length

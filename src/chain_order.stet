@@ -1,6 +1,6 @@
 // What a chain is, and which of two comes first. These say what chains.stet is proved to find.
 import ../share/samples { Link, Sample }
-import ../share/values { BuildId }
+import ../share/values { BuildId, SetupId }
 
 // Whether the links lead from one build to the other, each by two of the samples from one setup.
 pub spec fn is_chain(samples: [Sample], chain: [Link], from: BuildId, to: BuildId) -> Bool {
@@ -62,4 +62,25 @@ pub spec fn same_setups(a: [Link], b: [Link], count: Int) -> Bool {
   require count <= a.size, count <= b.size
 
   every i in 0..count { a[i].from.setup_id == b[i].from.setup_id }
+}
+
+// ## How far apart builds are
+
+pub spec fn is_measured(samples: [Sample], build_id: BuildId, setup_id: SetupId) -> Bool {
+  any it in samples { it.build_id == build_id and it.setup_id == setup_id }
+}
+
+// Whether at most `links` links lead from one build to the other.
+pub spec fn is_within(samples: [Sample], from: BuildId, to: BuildId, links: Int) -> Bool {
+  if links <= 0 { return links == 0 and from == to }
+  from == to or any it in samples {
+    is_measured(samples, from, it.setup_id) and is_within(samples, it.build_id, to, links - 1)
+  }
+}
+
+// Whether at most `links` links lead from some build on the setup to `to`.
+pub spec fn reaches(samples: [Sample], setup_id: SetupId, to: BuildId, links: Int) -> Bool {
+  any it in samples {
+    it.setup_id == setup_id and is_within(samples, it.build_id, to, links)
+  }
 }

@@ -3,7 +3,10 @@
 // tie.
 import ../share/samples { Link, Sample }
 import ../share/values { BuildId, SetupId }
-import ./chain_order { comes_before, is_chain, is_first, is_thinner, rests_on, same_setups }
+import ./chain_order {
+  comes_before, is_chain, is_first, is_measured, is_thinner, is_within, reaches, rests_on,
+  same_setups,
+}
 
 part proofs/chains
 
@@ -16,6 +19,11 @@ data Route { length: Int, support: Int }
 pub fn shortest(samples: [Sample], from: BuildId, to: BuildId) -> List<Link>? {
   claim if result is some(chain) { is_chain(samples, chain, from, to) }
   claim if from >= to { is_first(samples, result, from, to) }
+  claim every links: Int {
+    if is_within(samples, from, to, links) or is_within(samples, to, from, links) {
+      result is some(chain) and chain.size <= links
+    }
+  }
 
   if from >= to { return search(samples, from, to) }
   backward = try search(samples, to, from)
@@ -33,12 +41,29 @@ pub proof fn is_same_both_ways(samples: [Sample], newer: BuildId, older: BuildId
 fn search(samples: [Sample], newer: BuildId, older: BuildId) -> List<Link>? {
   claim if result is some(chain) { is_chain(samples, chain, newer, older) }
   claim is_first(samples, result, newer, older)
+  claim every links: Int {
+    if is_within(samples, newer, older, links) or is_within(samples, older, newer, links) {
+      result is some(chain) and chain.size <= links
+    }
+  }
 
   routes = routes_from(samples, older)
   prove every other: List<Link> {
     if is_chain(samples, other, newer, older) { routes.has(newer) }
   } by {
     follows_routes(samples, routes, other, newer, older, 0)
+  }
+
+  prove every links: Int {
+    if is_within(samples, newer, older, links) or is_within(samples, older, newer, links) {
+      are_near(routes, newer, older, links)
+    }
+  } by {
+    if is_within(samples, newer, older, links) {
+      routes_are_near(samples, routes, newer, older, links)
+    } else {
+      routes_are_near(samples, routes, older, newer, links)
+    }
   }
 
   best = try routes.get(newer)
@@ -134,7 +159,14 @@ fn newest_entries(choices: [List<Sample>], newer: BuildId) -> List<Sample> {
 
 // For each setup that a chain from `start` can reach, gives the fewest links to a build on it.
 pub fn links_to_setups(samples: [Sample], start: BuildId) -> Map<SetupId, Int> {
-  fewest_links(samples, routes_from(samples, start))
+  claim every setup_id, links in result { links >= 0 and reaches(samples, setup_id, start, links) }
+
+  routes = routes_from(samples, start)
+  prove every build, route in routes { is_within(samples, build, start, route.length) } by {
+    leads_back(samples, routes, build, start, route.length)
+  }
+
+  fewest_links(samples, routes)
 }
 
 fn fewest_links(samples: [Sample], routes: Map<BuildId, Route>) -> Map<SetupId, Int> {
@@ -163,12 +195,13 @@ fn support_with(route: Route, sample: Sample) -> Int { min(route.support, sample
 
 // Each round reaches the builds that are one link further away.
 fn routes_from(samples: [Sample], start: BuildId) -> Map<BuildId, Route> {
-  claim is_settled(samples, result, start)
+  claim is_settled(samples, result, start) and are_real(samples, result)
 
   var routes = Map<BuildId, Route>(), length = 0
   routes[start] = Route { length: 0, support: Int.max_value() }
   loop {
     invariant length >= 0 and routes.get(start) == Route { length: 0, support: Int.max_value() }
+    invariant are_real(samples, routes)
 
     // Only the builds that were reached last have links left to follow.
     invariant every a in samples {
@@ -195,6 +228,8 @@ fn supports_at(samples: [Sample], routes: Map<BuildId, Route>, length: Int) -> M
     }
   }
 
+  claim every setup_id, most in result { is_entered(samples, routes, setup_id, length, most) }
+
   var supports = Map<SetupId, Int>()
   for sample in samples {
     route = routes.get(sample.build_id) else continue
@@ -219,6 +254,14 @@ fn cross_setups(
   claim every it in samples {
     if supports.get(it.setup_id) is some(most) {
       is_as_good(routes.get(it.build_id), length, min(most, it.values.size))
+    }
+  }
+
+  claim every build, route in routes {
+    (old routes).has(build) or any it in samples {
+      it.build_id == build
+        and supports.get(it.setup_id) is some(most)
+        and route.support == min(most, it.values.size)
     }
   }
 

@@ -111,7 +111,7 @@ test "a chain is the first in order, and the same both ways" (
 
 // Long chains seldom tie in a lab that's drawn freely. So here the builds stand in rows of two, and
 // two setups measure some of each row and the next. The ids and the samples are in any order.
-fn lab_in_rows(seed: u32, rows: Int) -> List<Sample> {
+pub fn lab_in_rows(seed: u32, rows: Int) -> List<Sample> {
   var rng = random.new(seed), lab = List<Sample>()
   var builds = List.filled_by(2 * rows, i => i + 1), setups = copy builds
   rng.shuffle(edit builds)

@@ -4,7 +4,7 @@ import ../share/micros { Micros }
 import ../share/samples { Link, Sample }
 import ../share/values { BuildId, SetupId, TimingId }
 import ./access
-import ./bridges
+import ./bridges { Bridge }
 import ./chains
 import ./setups { ShownSetup }
 import ./state { State, Timing }
@@ -96,6 +96,21 @@ export query compare(
     }
   }
 
+  // Each suggestion can be taken today, and `bridges.closes_gap` shows that taking it gives a
+  // chain.
+  claim if succeeds and result is some(pair) and pair.outcome is :gap(offered) {
+    every suggestion in offered {
+      setups.can_measure_on(db, suggestion.setup.id)
+        and would_bridge(db, all_samples(db, user), suggestion, pair.from_id, pair.to_id)
+    }
+  }
+
+  // There's a suggestion whenever there's a setup to measure on.
+  claim if succeeds and result is some(pair) and pair.outcome is :gap(offered) {
+    offered.size <= 3
+      and (offered.size > 0 or every id: SetupId { not setups.can_measure_on(db, id) })
+  }
+
   [newest, previous, ..] = access.build_ids(db, user).reversed() else return none
   (from_id, to_id) = (baseline else previous, candidate else newest)
   (from, to) = (name_of(db, user, from_id), name_of(db, user, to_id))
@@ -115,6 +130,25 @@ spec fn links_of(outcome: Outcome) -> List<Link>? {
 
 spec fn is_called(db: State, id: BuildId, name: Str) -> Bool { db.builds.row(id)?.name == name }
 
+spec fn would_bridge(
+  db: State,
+  samples: [Sample],
+  suggestion: Suggestion,
+  a: BuildId,
+  b: BuildId,
+) -> Bool {
+  any bridge: Bridge {
+    bridges.spans(samples, bridge, a, b) and describes(db, suggestion, bridge)
+  }
+}
+
+spec fn describes(db: State, suggestion: Suggestion, bridge: Bridge) -> Bool {
+  suggestion.setup.id == bridge.setup_id
+    and suggestion.length == bridge.length
+    and suggestion.builds.size == bridge.builds.size
+    and every i, id in bridge.builds { is_called(db, id, suggestion.builds[i]) }
+}
+
 fn name_of(db: State, user: User, id: BuildId) -> Text { access.build(db, user, id).name }
 
 fn step_for(db: State, user: User, link: Link) -> Step {
@@ -133,10 +167,22 @@ fn suggestions(
   a: BuildId,
   b: BuildId,
 ) -> List<Suggestion> {
+  claim if succeeds {
+    every it in result {
+      setups.can_measure_on(db, it.setup.id) and would_bridge(db, samples, it, a, b)
+    }
+  }
+
   found = bridges.between(samples, setups.in_use(db, user), a, b)
-  found[..min(found.size, max_suggestions)].map(bridge => Suggestion {
+  found[..min(found.size, max_suggestions)].map(bridge => suggestion_for(db, user, bridge))
+}
+
+fn suggestion_for(db: State, user: User, bridge: Bridge) -> Suggestion {
+  claim if succeeds { describes(db, result, bridge) }
+
+  Suggestion {
     builds: bridge.builds.map(id => name_of(db, user, id)),
     setup: setups.shown(db, user, bridge.setup_id),
     length: bridge.length,
-  })
+  }
 }

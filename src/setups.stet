@@ -43,8 +43,30 @@ table status_of(is_last: Bool, is_retired: Bool) -> SetupStatus {
 
 // The setups that can be measured on today, with the newest first.
 pub fn in_use(db: State, user: User) -> List<SetupId> {
-  ids = access.machine_ids(db, user).flat_map(id => access.setups_of(db, user, id))
-  ids.filter(id => shown(db, user, id).status is :current).sorted().reversed()
+  claim every id in result { can_measure_on(db, id) }
+  claim every id: SetupId {
+    if can_measure_on(db, id) { result.has(id) }
+  }
+
+  access.machine_ids(db, user).filter_map(id => in_use_on(db, user, id)).sorted().reversed()
+}
+
+fn in_use_on(db: State, user: User, machine_id: MachineId) -> SetupId? {
+  claim if result is some(id) { can_measure_on(db, id) }
+  claim every id: SetupId {
+    if can_measure_on(db, id) and db.setups.row(id)?.machine_id == machine_id { result == id }
+  }
+
+  if db.machines.get(machine_id)?.is_retired != false { return none }
+  access.setups_of(db, user, machine_id).max()
+}
+
+// Whether it's the latest setup of a machine that isn't retired.
+pub spec fn can_measure_on(db: State, id: SetupId) -> Bool {
+  setup = db.setups.row(id) else return false
+  db.machines.row(setup.machine_id)?.is_retired == false and every other: SetupId {
+    if db.setups.row(other)?.machine_id == setup.machine_id { other <= id }
+  }
 }
 
 fn count(db: State, machine_id: MachineId) -> Int {

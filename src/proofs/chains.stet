@@ -148,3 +148,87 @@ proof fn is_not_beaten(
     }
   }
 }
+
+// ## Why each route stands for a real chain
+
+// Whether a chain of `length` links can enter the setup with that much support.
+spec fn is_entered(
+  samples: [Sample],
+  routes: Map<BuildId, Route>,
+  setup_id: SetupId,
+  length: Int,
+  support: Int,
+) -> Bool {
+  any it in samples {
+    it.setup_id == setup_id and lies_at(routes, it, length, support)
+  }
+}
+
+// Whether each route but the start's adds one link to another.
+spec fn are_real(samples: [Sample], routes: Map<BuildId, Route>) -> Bool {
+  every build, route in routes {
+    route.length == 0 or any it in samples {
+      it.build_id == build
+        and it.values.size >= route.support
+        and is_entered(samples, routes, it.setup_id, route.length - 1, route.support)
+    }
+  }
+}
+
+proof fn leads_back(
+  samples: [Sample],
+  routes: Map<BuildId, Route>,
+  build: BuildId,
+  start: BuildId,
+  length: Int,
+) {
+  require is_settled(samples, routes, start), are_real(samples, routes)
+  require routes.get(build) is some(route) and route.length == length
+  claim is_within(samples, build, start, length)
+  decreases length
+
+  if length > 0 {
+    prove every it in samples {
+      if routes.get(it.build_id) is some(nearer) and nearer.length == length - 1 {
+        is_within(samples, it.build_id, start, length - 1)
+      }
+    } by {
+      leads_back(samples, routes, it.build_id, start, length - 1)
+    }
+  }
+}
+
+// Whether neither build has a route, or else their lengths differ by at most `links`.
+spec fn are_near(routes: Map<BuildId, Route>, a: BuildId, b: BuildId, links: Int) -> Bool {
+  match (routes.get(a), routes.get(b)) {
+    (some(to_a), some(to_b)) => -links <= to_a.length - to_b.length <= links
+    (none, none) => true
+    else => false
+  }
+}
+
+proof fn routes_are_near(
+  samples: [Sample],
+  routes: Map<BuildId, Route>,
+  a: BuildId,
+  b: BuildId,
+  links: Int,
+) {
+  require no_link_improves(samples, routes), is_within(samples, a, b, links)
+  claim are_near(routes, a, b, links)
+  decreases links
+
+  if a != b {
+    prove every it in samples {
+      if is_measured(samples, a, it.setup_id) { are_near(routes, a, it.build_id, 1) }
+    }
+
+    prove every it in samples {
+      if is_within(samples, it.build_id, b, links - 1) {
+        are_near(routes, it.build_id, b, links - 1)
+      }
+    } by {
+      routes_are_near(samples, routes, it.build_id, b, links - 1)
+    }
+  }
+}
