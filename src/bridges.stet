@@ -49,9 +49,7 @@ pub proof fn closes_gap(
   require spans(samples, bridge, a, b)
   require every it in samples { is_measured(later, it.build_id, it.setup_id) }
   require every build in bridge.builds { is_measured(later, build, bridge.setup_id) }
-  claim if chains.shortest(later, a, b) returns found {
-    found is some(chain) and chain.size <= bridge.length
-  }
+  claim chains.shortest(later, a, b) is some(chain) and chain.size <= bridge.length
 
   if not bridge.builds.has(a) {
     extends_chain(samples, later, bridge.setup_id, b, a, bridge.length - 1)

@@ -17,6 +17,8 @@ data Route { length: Int, support: Int }
 // Gives the chain that comes first in NOTES.md's order, however the samples are sorted. That order
 // is read from the newer build, and `is_same_both_ways` covers asking from the older one.
 pub fn shortest(samples: [Sample], from: BuildId, to: BuildId) -> List<Link>? {
+  claim never panics
+  claim terminates
   claim if result is some(chain) { is_chain(samples, chain, from, to) }
   claim if from >= to { is_first(samples, result, from, to) }
   claim every links: Int {
@@ -68,6 +70,7 @@ fn search(samples: [Sample], newer: BuildId, older: BuildId) -> List<Link>? {
 
   best = try routes.get(newer)
   choices = choices_for_links(samples, routes, best)
+  proof has_no_dead_end(samples, routes, best, choices, newer, older)
   entries = newest_entries(choices, newer)
   var chain = List<Link>()
   for i, entry in entries {
@@ -100,6 +103,9 @@ fn choices_for_links(
   best: Route,
 ) -> List<List<Sample>> {
   proved require no_link_improves(samples, routes)
+  proved require 0 <= best.length <= samples.size and every _, route in routes { route.length >= 0 }
+  claim never panics
+  claim have_exits(routes, best, result)
   claim result.size == best.length and has_every_choice(samples, routes, best, result)
   claim every list in result {
     every it in list { samples.has(it) and it.values.size >= best.support }
@@ -123,6 +129,12 @@ fn choices_for_links(
       }
     }
 
+    invariant every i, list in choices {
+      every it in list {
+        links_left.get(it.setup_id) is some(n) and n == best.length - 1 - i
+      }
+    }
+
     left = links_left.get(sample.setup_id) else never
     if left < best.length { choices[best.length - 1 - left].push(sample) }
   }
@@ -133,8 +145,13 @@ fn choices_for_links(
 // Gives the sample that each link starts from. A link may start from any build on the setup before
 // it, so its setup is chosen first, and only then the build that the two setups share.
 fn newest_entries(choices: [List<Sample>], newer: BuildId) -> List<Sample> {
+  proved require leads_on(choices, newer)
+  claim never panics
   claim result.size == choices.size and are_newest(choices, result, newer)
   claim every i, entry in result { choices[i].has(entry) and (i > 0 or entry.build_id == newer) }
+  claim every i in 1..result.size {
+    is_measured(choices[i - 1], result[i].build_id, result[i - 1].setup_id)
+  }
 
   var entries = List<Sample>(), reached = Set.of([newer])
   for at, samples in choices {
@@ -146,6 +163,14 @@ fn newest_entries(choices: [List<Sample>], newer: BuildId) -> List<Sample> {
       every it in choices[at - 1] {
         if it.setup_id == entries[at - 1].setup_id { reached.has(it.build_id) }
       }
+    }
+
+    invariant at == 0 or every build in reached {
+      is_measured(choices[at - 1], build, entries[at - 1].setup_id)
+    }
+
+    invariant every i in 1..at {
+      is_measured(choices[i - 1], entries[i].build_id, entries[i - 1].setup_id)
     }
 
     onward = samples.filter(it => reached.has(it.build_id))
@@ -195,6 +220,9 @@ fn support_with(route: Route, sample: Sample) -> Int { min(route.support, sample
 
 // Each round reaches the builds that are one link further away.
 fn routes_from(samples: [Sample], start: BuildId) -> Map<BuildId, Route> {
+  claim never panics
+  claim terminates
+  claim every _, route in result { 0 <= route.length <= samples.size }
   claim is_settled(samples, result, start) and are_real(samples, result)
 
   var routes = Map<BuildId, Route>(), length = 0
@@ -202,6 +230,8 @@ fn routes_from(samples: [Sample], start: BuildId) -> Map<BuildId, Route> {
   loop {
     invariant length >= 0 and routes.get(start) == Route { length: 0, support: Int.max_value() }
     invariant are_real(samples, routes)
+    invariant length + count_left(samples, routes, length) <= samples.size
+    decreases samples.size - length
 
     // Only the builds that were reached last have links left to follow.
     invariant every a in samples {
@@ -214,8 +244,11 @@ fn routes_from(samples: [Sample], start: BuildId) -> Map<BuildId, Route> {
 
     supports = supports_at(samples, routes, length)
     if supports.size == 0 { return routes }
+    proof fewer_are_left(samples, routes, routes, length)
+    spec earlier = routes
     length += 1
     cross_setups(samples, supports, length, edit routes)
+    proof fewer_are_left(samples, earlier, routes, length - 1)
   }
 }
 

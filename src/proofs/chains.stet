@@ -232,3 +232,81 @@ proof fn routes_are_near(
     }
   }
 }
+
+// ## Why the search ends with an answer
+
+// How many samples are of builds whose links are still to be followed.
+spec fn count_left(samples: [Sample], routes: Map<BuildId, Route>, length: Int) -> Int {
+  samples.count(it => (routes.get(it.build_id)?.length else length) >= length)
+}
+
+proof fn fewer_are_left(
+  samples: [Sample],
+  earlier: Map<BuildId, Route>,
+  routes: Map<BuildId, Route>,
+  length: Int,
+) {
+  require every build, route in earlier { routes.get(build) == route }
+  claim count_left(samples, routes, length + 1) <= count_left(samples, earlier, length)
+  claim if any it in samples {
+    earlier.get(it.build_id) is some(route) and route.length == length
+  } {
+    count_left(samples, routes, length + 1) < count_left(samples, earlier, length)
+  }
+
+  if samples.size > 0 {
+    fewer_are_left(samples[..samples.size - 1], earlier, routes, length)
+  }
+}
+
+// Whether each setup among a link's choices can be left by a build that's one link nearer.
+spec fn have_exits(routes: Map<BuildId, Route>, best: Route, choices: [List<Sample>]) -> Bool {
+  every i, list in choices {
+    every it in list {
+      any exit in list {
+        exit.setup_id == it.setup_id and lies_at(routes, exit, choices.size - 1 - i, best.support)
+      }
+    }
+  }
+}
+
+spec fn has_build(samples: [Sample], build: BuildId) -> Bool {
+  any it in samples { it.build_id == build }
+}
+
+// Whether a walk can start from `newer`, and go on from whichever setup it takes.
+spec fn leads_on(choices: [List<Sample>], newer: BuildId) -> Bool {
+  (choices.size == 0 or has_build(choices[0], newer)) and every i in 1..choices.size {
+    every it in choices[i - 1] {
+      any exit in choices[i - 1] {
+        exit.setup_id == it.setup_id and has_build(choices[i], exit.build_id)
+      }
+    }
+  }
+}
+
+// The link that gave a build its route is among the choices, so the walk can always take that one.
+proof fn has_no_dead_end(
+  samples: [Sample],
+  routes: Map<BuildId, Route>,
+  best: Route,
+  choices: [List<Sample>],
+  newer: BuildId,
+  older: BuildId,
+) {
+  require is_settled(samples, routes, older), are_real(samples, routes), routes.get(newer) == best
+  require choices.size == best.length, has_every_choice(samples, routes, best, choices)
+  require have_exits(routes, best, choices)
+  claim leads_on(choices, newer)
+  claim if choices.last() is some(last) {
+    every it in last { is_measured(last, older, it.setup_id) }
+  }
+
+  prove every i in 0..choices.size {
+    every build, route in routes {
+      if route.length == choices.size - i and route.support >= best.support {
+        has_build(choices[i], build)
+      }
+    }
+  }
+}
