@@ -1,9 +1,10 @@
+import tasks
 import test_tabs { css }
 import server/saved_state
 import server/scenarios
 import ./account { joined, signed_in }
 import ./lab { add_build }
-import ./main { play }
+import ./main { play, play_without_page }
 import ./state { empty_state }
 
 with scenarios
@@ -46,6 +47,22 @@ test "spacing doesn't make another name, but a build's own can be respaced" {
     }
 
     expect ann.send(renaming(first, "lab 1", "Lab1")).name == "Lab1"
+  })
+}
+
+test "when one name is given three times at once, only one build gets it" {
+  play_without_page(() => {
+    keeper = signed_in("keeper")
+    id = add_build(keeper, "v1")
+    order = each([0, 1, 2], [1, 2, 0], [2, 0, 1])
+    replies = simulate(only: [], () => tasks.map(order, i => match i {
+      0 => keeper.post_call(renaming(id, "v1", "rc 1"))
+      1 => keeper.post_call(Server.builds.add(Details { name: "rc1", note: "" }))
+      else => keeper.post_call(Server.builds.add(Details { name: "RC  1", note: "" }))
+    }))
+
+    expect replies.map(reply => reply.status()).sorted() == [200, 400, 400]
+    expect keeper.send(Server.builds.list()).count(build => build.name != "v1") == 1
   })
 }
 

@@ -2,15 +2,43 @@
 import server/scenarios
 import ./account { joined }  // so that stet eval has it
 
-// Starts the server and runs a scene. Put any settings that the server needs here, as in "LIMIT=5".
-pub fn play(scene: fn()) {
-  settings: [Str] = [
+// Starts the server and runs a scene.
+pub fn play(scene: fn()) { scenarios.run(main, settings: scene_settings(), scene) }
+
+// Put any settings that the server needs here, as in "LIMIT=5".
+fn scene_settings() -> List<Text> {
+  [
     "ADMIN_EMAIL=keeper@example.com",
     "ADMIN_PASSWORD=a-password",
     "SMTP={scenarios.mail_relay_address("smtp")}",
     "MAIL_FROM=app@example.com",
     "SITE_URL=https://app.example",
   ]
+}
 
-  scenarios.run(main, settings: settings, scene)
+// A simulation tries fewer orders if its runs are long. So this serves the same routes on several
+// cores, as `main` does, but leaves out the page.
+pub fn play_without_page(scene: fn()) {
+  scenarios.run(() => {
+    serve_routes() catch e { panic("the server failed: {e}") }
+    0
+  }, settings: scene_settings(), scene)
+}
+
+fn serve_routes() {
+  port = settings.port("PORT") else 8080
+  with saved_state.Store = database.open(state.store_options) {
+    people.add_first_keeper()
+    cores.each(config.core_count(port), _ => {
+      http.serve(
+        "127.0.0.1",
+        port,
+        routes.config(),
+        routes.identify,
+        backend.error_response,
+        store: database.upkeep(),
+        router => routes.add(edit router),
+      )
+    })
+  }
 }

@@ -4,7 +4,7 @@ import server/scenarios
 import ./account { joined, signed_in }
 import ./lab { add_machine, latest_setup, replace_setup }
 import ./machines
-import ./main { play }
+import ./main { play, play_without_page }
 
 with scenarios
 
@@ -37,15 +37,15 @@ test "a developer isn't offered a new setup, and is refused one" with test_tabs 
 }
 
 test "when several keepers record one change at once, only one setup starts" {
-  play(() => {
-    simulate(only: [], () => {
-      keeper = signed_in("keeper")
-      setup = add_machine(keeper, "osprey")
-      replies =
-        tasks.map_index(3, i => keeper.post_call(Server.setups.start(Seen.of(setup), "Change {i}")))
-      expect replies.count(reply => reply.status() == 200) == 1
-      expect latest_setup(keeper, setup.machine_id).label == "osprey #2"
+  play_without_page(() => {
+    keeper = signed_in("keeper")
+    setup = add_machine(keeper, "osprey")
+    replies = simulate(only: [], () => {
+      tasks.map_index(3, i => keeper.post_call(Server.setups.start(Seen.of(setup), "Change {i}")))
     })
+
+    expect replies.count(reply => reply.status() == 200) == 1
+    expect latest_setup(keeper, setup.machine_id).label == "osprey #2"
   })
 }
 

@@ -3,7 +3,7 @@ import test_tabs { css }
 import server/scenarios { anonymous, kill, start, wait }
 import ./account { joined, signed_in }
 import ./lab { add_machine, logged, measure, replace_setup }
-import ./main { play }
+import ./main { play, play_without_page }
 
 with scenarios
 
@@ -23,21 +23,22 @@ test "a timing stays with the setup that its author selected, though it has been
 }
 
 test "people who record one new build while its setup is replaced all keep their timings" {
-  play(() => {
+  play_without_page(() => {
+    keeper = signed_in("keeper")
+    (setup, people) = (add_machine(keeper, "osprey"), [joined("ann"), joined("bo")])
+    order = each([0, 1, 2], [0, 2, 1], [1, 0, 2], [1, 2, 0], [2, 0, 1], [2, 1, 0])
     simulate(only: [], () => {
-      keeper = signed_in("keeper")
-      (setup, people) = (add_machine(keeper, "osprey"), [joined("ann"), joined("bo")])
-      _ = tasks.map_index(3, i => {
+      _ = tasks.map(order, i => {
         if people.get(i) is some(person) {
           measure(person, setup, "v1", "10 11")
         } else {
           _ = replace_setup(keeper, setup)
         }
       })
-
-      expect logged(keeper).map(entry => entry.setup) == List.filled(4, Text("osprey #1"))
-      expect keeper.send(Server.builds.list()).size == 1
     })
+
+    expect logged(keeper).map(entry => entry.setup) == List.filled(4, Text("osprey #1"))
+    expect keeper.send(Server.builds.list()).size == 1
   })
 }
 
