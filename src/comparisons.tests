@@ -2,7 +2,7 @@ import test_tabs { css }
 import server/scenarios { TestClient }
 import ../share/values { MachineId }
 import ./account { signed_in }
-import ./lab { add_machine, logged, measure, replace_setup }
+import ./lab { add_build, add_machine, logged, measure, replace_setup }
 import ./machines
 import ./main { play }
 import ./timings
@@ -77,5 +77,28 @@ test "the newest two builds are compared at first, and a retired machine isn't s
     keeper = stocked_lab()
     keeper.send(Server.machines.set_retired(MachineId(1), true))
     expect keeper.open_tab("/").texts(css(".suggestion")) == ["Measure v3 and v4 on heron #2"]
+  })
+}
+
+test "a suggestion leads to its own build, whatever is in its name" with test_tabs {
+  play(() => {
+    (keeper, name) = (stocked_lab(), "c++ #5 & 50%=é?")
+    tab = keeper.open_tab("/?baseline=3&candidate={add_build(keeper, name)}")
+    tab.click("Record {name} on osprey #2")
+    tab.type("Timings in microseconds", "55")
+    tab.click("Save timings")
+    expect tab.texts(css(".verdict")) == ["{name} takes 50.0% less time than v3"]
+  })
+}
+
+test "a link gets a caution just if its builds' timings overlap" with test_tabs {
+  play(() => {
+    keeper = signed_in("keeper")
+    setup = add_machine(keeper, "osprey")
+    (typed, overlaps) = each(("8 9", false), ("9 10", true), ("12 13", true), ("13 14", false))
+    measure(keeper, setup, "v1", "10 12")
+    measure(keeper, setup, "v2", typed)
+    cautions = keeper.open_tab("/").texts(css(".caution"))
+    expect cautions.size == Int(overlaps) and cautions.all(words => words.contains("overlap"))
   })
 }

@@ -26,3 +26,14 @@ test "a developer searches the log, and withdraws and restores their own timing"
     expect tab.count(css(".time")) == 0
   })
 }
+
+test "the log can't be sorted by value, even if a caller asks" with scenarios {
+  play(() => {
+    keeper = signed_in("keeper")
+    measure(keeper, add_machine(keeper, "osprey"), "v1", "20 30 10")
+    expect keeper.send(Server.log.page(Query { sort: "micros" })).rows.map(it => it.micros)
+      == [20, 30, 10]
+    expect keeper.send(Server.log.page(Query { sort: "-micros" })).rows.map(it => it.micros)
+      == [10, 30, 20]
+  })
+}
