@@ -2,8 +2,10 @@ import server/access_test { Customer }
 import server/scenarios { anonymous }
 import server/two_worlds
 import ./account { joined, signed_in }
+import ./lab { add_machine }
 import ./main { play }
 import ./people { invited }
+import ./timings
 
 // Everyone works on the same log, so this is about roles. It finds each export by itself, and fails
 // if a developer can use one that isn't listed below, or someone who has left can use any.
@@ -23,6 +25,20 @@ test "only a keeper can tell what someone's email address is" with scenarios {
       outsiders: [bo, anonymous()],
       () => keeper.post_call(Server.people.invite("Ann", "ann@example.com", :developer)),
       () => keeper.post_call(Server.people.invite("Ann", "amy@example.com", :developer)),
+    )
+  })
+}
+
+test "neither a visitor nor someone who has left can tell what was measured" with scenarios {
+  set_time_limit(5m)
+  two_worlds.run(play, worlds => {
+    (keeper, (leaver, leaver_id)) = (signed_in("keeper"), invited("bo"))
+    keeper.send(Server.people.set_disabled(leaver_id, true))
+    setup = add_machine(keeper, "osprey")
+    _ = worlds.secretly(
+      owner: keeper,
+      outsiders: [leaver, anonymous()],
+      () => keeper.post_call(Server.timings.record(setup.id, "v1", "12.5", "Lock-free queue")),
     )
   })
 }
