@@ -159,7 +159,7 @@ pub State is saved_state.Stored {
     on_working_machine = setups.all_new_values(
       before.setups,
       setup => setup.machine_id,
-      id => machines.get(id)?.is_retired != true,
+      id => before.machines.get(id)?.is_retired != true and machines.get(id)?.is_retired != true,
     )
     kept_retired = tx.keeps_rule("a retired machine gets no new setup", on_working_machine)
     proved require kept_retired

@@ -39,13 +39,16 @@ fn setup_by(keeper_id: Str, number: Int = 1) -> Setup {
 }
 
 // Kim is the keeper, and anyone else is a developer.
-fn broken_rule(user_id: Str, make_edit: fn(edit State)) -> Text? {
+fn broken_rule_from(before: State, user_id: Str, make_edit: fn(edit State)) -> Text? {
   role = if user_id == "kim" { Role.keeper } else { Role.developer }
-  before = sample_state()
   var after = copy before, tx = saved_state.fake_tx(user_id, Moment.epoch(), role.rank())
   make_edit(edit after)
   saved_state.run_rules(before, after, edit tx)
   tx.broken_rule.map(error => Text(error.text()))
+}
+
+fn broken_rule(user_id: Str, make_edit: fn(edit State)) -> Text? {
+  broken_rule_from(sample_state(), user_id, make_edit)
 }
 
 fn is_allowed(user_id: Str, make_edit: fn(edit State)) -> Bool {
@@ -143,6 +146,17 @@ test "a retired machine gets no new setup" {
   expect is_allowed("kim", db => db.machines.put(osprey, retired))
   broken = broken_rule("kim", db => {
     db.machines.put(osprey, retired)
+    db.setups.put(third_setup, setup_by("kim", 3))
+  })
+
+  expect broken == "a retired machine gets no new setup"
+}
+
+test "nor does a new setup put it back in use" {
+  var before = sample_state()
+  before.machines.put(osprey, Machine { name: "osprey", is_retired: true })
+  broken = broken_rule_from(before, "kim", db => {
+    db.machines.put(osprey, Machine { name: "osprey" })
     db.setups.put(third_setup, setup_by("kim", 3))
   })
 
