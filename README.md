@@ -9,22 +9,41 @@ Open http://127.0.0.1:8081, and sign in with those as the first keeper. Then add
 Start reading at src/state.stet, which has the data and its rules, and src/chains.stet, which has the search. src/chain_order.stet says which chain it has to find. The page is in site/, and share/ has what both sides use.
 
 ## What's proved, and what's tested
-Proved for every mutation:
+Proved for every mutation, and checked again at run time (src/state.stet):
 - Only a keeper starts a setup or changes a machine.
-- A saved timing is never erased, and its setup, build, value and author never change.
-- Nobody adds a timing, a build or a setup in someone else's name. Only its author or a keeper changes a timing or a build.
+- A setup is never erased, and only its description changes. A new one gets its machine's next number, and a retired machine gets none.
+- A saved timing is never erased, and its setup, build, value and author never change. Its setup and its build exist.
+- Nobody adds a timing, a build or a setup in someone else's name, or withdraws a timing in it. Only its author or a keeper changes a timing or a build.
+- A later setup or build gets a higher id, which is how the search tells that it's newer.
+- A machine or a build is never given another's name. Which spellings count as one name is only tested.
 
-Proved of the search's answer in any lab, given the timings that count:
-- Its chain joins the two builds, and each link has its two medians from one setup.
+Proved of recording (src/timings.stet):
+- One timing is saved for each value, on the setup that the request selected, for a build of the name that it gave. Reading the typed values is only tested.
+- Readable values for a setup that exists aren't refused, unless several builds from an earlier release have that name.
+- Its author or a keeper can withdraw or restore a timing, and that changes no other.
+
+Proved of each answer to a comparison, starting from the saved rows (src/comparisons.stet):
+- It uses exactly the timings that aren't withdrawn, each under its own setup and build.
+- A build's figure on a setup is the median of those timings (share/micros.stet).
+- Its chain joins the two builds that were asked for. Each link has its two medians from one setup, and comes with that setup's id and its builds' names.
 - No other chain comes before it in NOTES.md's order, so it's a shortest one and ties fall as they should. It reports a gap only if there's no chain.
 - Asking the other way round gives the same chain, backward.
+- The search always ends, and never panics, given enough memory.
+- A gap gets one to three suggestions if any machine with a setup is in use. Each is on such a machine's latest setup.
+- Taking a suggestion gives a chain no longer than it promised, if nothing is withdrawn meanwhile (src/bridges.stet).
+
+Where the proofs stop:
+- They take Stet's store and its sign-in on trust. Apart from the search's, they say nothing of a call that panics.
+- The rules are about this release's changes. Of older rows, a start only checks that each setup's machine exists, and each timing's setup and build, and that no two names differ only in case.
+- They end at the server's exports, and at the function that the page takes a median with.
 
 Only tested:
-- A timing is first saved with the setup that was selected.
-- The search always ends with an answer, and a suggestion bridges its gap. These are tried on generated labs, the first against a slow model.
-- A later setup or build gets a higher id, which is how the search tells that it's newer.
-- Medians, gathering the timings that count, and multiplying the ratios, which is in floating point.
-- Who may see what, the accounts, and everything that the page shows.
+- The form sends the setup that's selected, and everything that the page shows, including a setup's label and status.
+- A comparison of two known builds gets an answer, and valid changes to machines, setups and builds are accepted. Generated histories are checked against a plain model (src/histories.tests).
+- A suggestion's chain is no shorter than promised, it has no needless measurement, and the best ones are those offered.
+- Dividing medians and multiplying the ratios, which is in floating point.
+- Who may see what, and the accounts. A scene is played with and without a secret, to see that outsiders learn nothing of timings, nor developers of email addresses.
+- Calls at the same time, and crashes. The races try a sample of the orders that tasks can run in.
 
 ## The page's parts
 It uses Stet's look, data tables, combobox, dialogs, menus, toasts, tooltips and icons. The chain and the dot plots are drawn by hand, since there's no part for charts. They fit the screen, so zoomable is left out. So are tabs, as each screen has an address, and shortcuts and MultiSelect, as there are few commands and each field takes one choice.

@@ -16,7 +16,8 @@ import ./routes
 import ./state { database }
 import ./timings
 
-// So the claims on these two mutations cover every timing that's saved.
+// Other modules have just these two ways to save a timing, so none gets past the claims in
+// timings.stet.
 claim never uses state.State.add_timing except [timings.record]
 claim never uses state.State.put_timing except [timings.set_withdrawn]
 
