@@ -13,7 +13,7 @@ Proved for every mutation, and checked again at run time (src/state.stet):
 - Only a keeper starts a setup or changes a machine.
 - A setup is never erased, and only its description changes. A new one gets its machine's next number, and a retired machine gets none.
 - A saved timing is never erased, and its setup, build, value and author never change. Its setup and its build exist.
-- Nobody adds a timing, a build or a setup in someone else's name, or withdraws a timing in it. Only its author or a keeper changes a timing or a build.
+- Nobody adds a timing, a build or a setup in someone else's name, and a withdrawal names whoever made it. Only its author or a keeper changes a timing or a build.
 - A later setup or build gets a higher id, which is how the search tells that it's newer.
 - A machine or a build is never given another's name. Which spellings count as one name is only tested.
 
