@@ -1,8 +1,11 @@
 import test_tabs { css }
 import server/scenarios
+import ../share/values { Note }
 import ./account { joined, signed_in }
-import ./lab { add_machine, measure }
-import ./main { play }
+import ./comparisons
+import ./lab { add_machine, logged, measure }
+import ./main { play, play_with_little_memory }
+import ./timings
 
 test "a developer searches the log, and withdraws and restores their own timing"
     with scenarios, test_tabs {
@@ -35,5 +38,21 @@ test "the log can't be sorted by value, even if a caller asks" with scenarios {
       == [20, 30, 10]
     expect keeper.send(Server.log.page(Query { sort: "-micros" })).rows.map(it => it.micros)
       == [10, 30, 20]
+  })
+}
+
+test "a log that's larger than a request's memory can be read and compared" with scenarios {
+  play_with_little_memory(() => {
+    keeper = signed_in("keeper")
+    (setup, note) = (add_machine(keeper, "osprey"), Note("😀".repeat(300)))
+    for batch in 0..12 {
+      _ = keeper.send(Server.timings.record(setup.id, "v{batch % 2}", "10 ".repeat(200), note))
+    }
+
+    if each(true, false) {
+      expect logged(keeper).size == 25
+    } else {
+      expect keeper.send(Server.comparisons.compare(none, none))?.outcome is some(:chain([_]))
+    }
   })
 }

@@ -18,14 +18,21 @@ fn scene_settings() -> List<Text> {
 
 // A simulation tries fewer orders if its runs are long. So this serves the same routes on several
 // cores, as `main` does, but leaves out the page.
-pub fn play_without_page(scene: fn()) {
+pub fn play_without_page(scene: fn()) { play_with(routes.config(), scene) }
+
+// With little memory for each request, a small log can stand in for a large one.
+pub fn play_with_little_memory(scene: fn()) {
+  play_with(http.Config { ..routes.config(), memory: 2 << 20 }, scene)
+}
+
+fn play_with(limits: http.Config, scene: fn()) {
   scenarios.run(() => {
-    serve_routes() catch e { panic("the server failed: {e}") }
+    serve_routes(limits) catch e { panic("the server failed: {e}") }
     0
   }, settings: scene_settings(), scene)
 }
 
-fn serve_routes() {
+fn serve_routes(limits: http.Config) {
   port = settings.port("PORT") else 8080
   with saved_state.Store = database.open(state.store_options) {
     people.add_first_keeper()
@@ -33,7 +40,7 @@ fn serve_routes() {
       http.serve(
         "127.0.0.1",
         port,
-        routes.config(),
+        limits,
         routes.identify,
         backend.error_response,
         store: database.upkeep(),
