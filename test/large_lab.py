@@ -1,0 +1,93 @@
+#!/usr/bin/env python3
+# Fills the built server with the largest batches that it takes, and checks that every read of the
+# lab still answers.
+import http.client
+import json
+import os
+import subprocess
+import time
+import uuid
+
+PORT = int(os.environ["PORT"])
+KEEPER = {"email": "keeper@example.com", "password": "a-password"}
+
+# Their notes alone are more than the 256 MiB that a request may use.
+BATCHES = 1200
+LONGEST_NOTE = "".join(chr(0x1F300 + i) for i in range(300))
+
+
+class Keeper:
+    def __init__(self):
+        self.connection = http.client.HTTPConnection("127.0.0.1", PORT, timeout=60)
+        self.cookie = ""
+        self.send("account/sign_in", **KEEPER)
+
+    def post(self, export, **arguments):
+        self.connection.request("POST", f"/_calls/{export}", json.dumps(arguments), {
+            "content-type": "application/json",
+            "cookie": self.cookie,
+            "idempotency-key": str(uuid.uuid4()),
+        })
+        reply = self.connection.getresponse()
+        self.cookie = reply.getheader("set-cookie", self.cookie).split(";")[0]
+        return reply.status, json.loads(reply.read())
+
+    def send(self, export, **arguments):
+        status, result = self.post(export, **arguments)
+        assert status == 200, f"{export} got {status}: {result}"
+        return result
+
+
+def sign_in_once_started():
+    for _ in range(300):
+        try:
+            return Keeper()
+        except ConnectionRefusedError:
+            time.sleep(0.1)
+    raise TimeoutError("the server didn't start")
+
+
+def fill(keeper):
+    keeper.send("machines/add", name="osprey", description="As delivered")
+    for batch in range(BATCHES):
+        keeper.send(
+            "timings/record", setup_id=1, build=f"v{batch % 2}", timings="10 " * 200, note=LONGEST_NOTE
+        )
+
+
+def check_every_read(keeper):
+    count = BATCHES * 200
+    for query, total in [
+        ({}, count),
+        ({"sort": "recorded_at", "page": 5000}, count),
+        ({"filter": "build:1"}, count // 2),
+        ({"filter": "standing:withdrawn"}, 0),
+        ({"search": f"v1 osprey {LONGEST_NOTE}"}, count // 2),
+    ]:
+        assert keeper.send("log/page", query=query)["total"] == total, query
+
+    assert "chain" in keeper.send("comparisons/compare", baseline=1, candidate=2)["outcome"]
+    unmeasured = keeper.send("builds/add", details={"name": "v2", "note": ""})
+    assert "gap" in keeper.send("comparisons/compare", baseline=1, candidate=unmeasured)["outcome"]
+    assert len(keeper.send("builds/list")) == 3
+    assert len(keeper.send("machines/list")) == 1
+    assert keeper.send("builds/one", id=1)["name"] == "v0"
+    assert keeper.send("machines/one", id=1)["name"] == "osprey"
+
+
+def main():
+    settings = {"ADMIN_EMAIL": KEEPER["email"], "ADMIN_PASSWORD": KEEPER["password"]}
+    with open("server.log", "w") as log:
+        server = subprocess.Popen(
+            [os.environ["PROGRAM"]], env={**os.environ, **settings}, stdout=log, stderr=log
+        )
+        try:
+            keeper = sign_in_once_started()
+            fill(keeper)
+            check_every_read(keeper)
+        finally:
+            server.terminate()
+            server.wait()
+
+
+main()
