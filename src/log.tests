@@ -1,9 +1,10 @@
+import random
 import test_tabs { css }
 import server/scenarios
 import ../share/values { Note }
 import ./account { joined, signed_in }
 import ./comparisons
-import ./lab { add_machine, logged, measure }
+import ./lab { add_build, add_machine, logged, measure }
 import ./main { play, play_with_little_memory }
 import ./timings
 
@@ -53,6 +54,50 @@ test "a log that's larger than a request's memory can be read and compared" with
       expect logged(keeper).size == 25
     } else {
       expect keeper.send(Server.comparisons.compare(none, none))?.outcome is some(:chain([_]))
+    }
+  })
+}
+
+// Neighbors often differ in just one thing, so a row that's judged by another's text shows up.
+test "a search and the filters give just the matching timings, a page at a time" (seed: u32)
+    with scenarios {
+  play(() => {
+    (keeper, ann) = (signed_in("keeper"), joined("ann"))
+    places = [add_machine(keeper, "osprey"), add_machine(keeper, "heron")]
+    build_ids = [add_build(ann, "v0"), add_build(ann, "v1")]
+    var rng = random.new(seed), typed = List<(Text, BuildId, Bool)>()
+    for value in 1..=20 {
+      (build, setup) = (rng.below(2), places[rng.below(2)])
+      (author, name) = if rng.below(2) == 0 { (ann, "ann") } else { (keeper, "lab keeper") }
+      note = if rng.below(2) == 0 { "cold" } else { "warm" }
+      _ = author.send(Server.timings.record(setup.id, "v{build}", "{value}", Note(note)))
+      counts = rng.below(4) > 0
+      if not counts {
+        keeper.send(Server.timings.set_withdrawn(TimingId(value), true))
+      }
+
+      typed.push(("v{build} {setup.label} {name} {note}", build_ids[build], counts))
+    }
+
+    for search in ["", "V1", "heron", "ann", "cold", "warm keeper osprey", "kite"] {
+      for filter in ["", "build:1", "standing:counted", "build:1,standing:counted"] {
+        wanted = List.filled_by(20, i => i + 1).filter(value => {
+          (text, build_id, counts) = typed[value - 1]
+          search.lower_ascii().words().all(word => text.contains(word))
+            and (build_id == BuildId(1) or not filter.contains("build"))
+            and (counts or not filter.contains("standing"))
+        })
+
+        var found = List<Int>()
+        for page in 1..=max(1, wanted.size.ceil_div(10)) {
+          query = Query { search, filter, sort: "recorded_at", page, page_size: 10 }
+          shown = ann.send(Server.log.page(query))
+          expect shown.total == wanted.size
+          found += shown.rows.map(entry => entry.micros.units / 1000)
+        }
+
+        expect found == wanted
+      }
     }
   })
 }
