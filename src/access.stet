@@ -54,12 +54,15 @@ pub fn build_to_edit(db: State, user: User, tx: Tx, id: BuildId) -> Build {
 
 // ## Timings
 
-pub fn timings(db: State, user: User) -> List<(TimingId, Timing)> {
-  db.timings_for(user).all().to_list()
+// A copy of every timing may not fit in a request's memory, so they're read one at a time.
+pub fn timing_ids(db: State, user: User) -> List<TimingId> { db.timings_for(user).all().keys() }
+
+pub fn timing(db: State, user: User, id: TimingId) -> Timing {
+  db.timings_for(user).get(id) else fail calls.not_found("There's no such timing.")
 }
 
 pub fn timing_to_change(db: State, user: User, tx: Tx, id: TimingId) -> Timing {
-  saved = db.timings_for(user).get(id) else fail calls.not_found("There's no such timing.")
+  saved = timing(db, user, id)
   if not may_change(tx.user_id, tx.role, saved.author_id) {
     fail calls.forbidden("Only a keeper, or whoever recorded it, can withdraw or restore a timing.")
   }

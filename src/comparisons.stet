@@ -39,9 +39,9 @@ fn all_samples(db: State, user: User) -> List<Sample> {
     }
   }
 
-  log = access.timings(db, user)
+  spec log = db.saved_timings()
   var grouped = Map<(SetupId, BuildId), List<Micros>>()
-  for at, (_, timing) in log {
+  for at, id in access.timing_ids(db, user) {
     invariant every setup_id: SetupId {
       every build_id: BuildId {
         (grouped.get((setup_id, build_id)) else []) == counted(log[..at], setup_id, build_id)
@@ -52,6 +52,7 @@ fn all_samples(db: State, user: User) -> List<Sample> {
       it.withdrawn_by is not none or grouped.has((it.setup_id, it.build_id))
     }
 
+    timing = db.timings_for(user).get(id) else panic("the id came from this table")
     if timing.is_withdrawn() { continue }
     grouped.get_or_insert((timing.setup_id, timing.build_id), []).push(timing.micros)
   }

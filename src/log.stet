@@ -30,28 +30,32 @@ pub data Entry {
 pub Entry is fields.Fields
 
 export query page(user: User, db: State, query: Query) -> ServerPage<Entry> {
-  (words, standings) = (query.search_words(), query.filter_values("standing"))
-  build_ids = query.filter_values("build")
-  var found = entries(db, user)
-  found.retain(entry => build_ids.is_empty() or build_ids.has("{entry.build_id}"))
-  found.retain(entry => standings.is_empty() or standings.has(entry.standing.name))
-  found.retain(entry => words.all(word => entry.mentions(word)))
+  var found = matching(db, user, query)
 
   // There's no sorting by value, which would rank timings from different setups.
   if query.order("-recorded_at").is_descending { found.reverse() }
-  query.page_of(found)
+  ids = query.page_of(found)
+  ServerPage { rows: ids.rows.map(id => entry_for(db, user, id)), total: ids.total, query }
+}
+
+// The oldest is first.
+fn matching(db: State, user: User, query: Query) -> List<TimingId> {
+  (words, standings) = (query.search_words(), query.filter_values("standing"))
+  build_ids = query.filter_values("build")
+  access.timing_ids(db, user).filter(id => {
+    entry = entry_for(db, user, id)
+    (build_ids.is_empty() or build_ids.has("{entry.build_id}"))
+      and (standings.is_empty() or standings.has(entry.standing.name))
+      and words.all(word => entry.mentions(word))
+  })
 }
 
 fn Entry.mentions(self, word: Str) -> Bool {
   text_search.contains("{@build} {@setup} {@author} {@note}", word)
 }
 
-// The oldest is first.
-fn entries(db: State, user: User) -> List<Entry> {
-  access.timings(db, user).map(((id, timing)) => entry_for(db, user, id, timing))
-}
-
-fn entry_for(db: State, user: User, id: TimingId, timing: Timing) -> Entry {
+fn entry_for(db: State, user: User, id: TimingId) -> Entry {
+  timing = access.timing(db, user, id)
   setup = setups.shown(db, user, timing.setup_id)
   Entry {
     id,
