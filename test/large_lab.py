@@ -75,6 +75,20 @@ def check_every_read(keeper):
     assert keeper.send("machines/one", id=1)["name"] == "osprey"
 
 
+def seconds_for(keeper, query):
+    start = time.monotonic()
+    status, result = keeper.post("log/page", query=query)
+    assert status in (200, 400), f"got {status}: {result}"
+    return time.monotonic() - start
+
+
+# The limit follows the machine's speed, so that a slow one passes too.
+def check_cost_of_queries(keeper):
+    limit = 2 + 20 * seconds_for(keeper, {})
+    seconds = seconds_for(keeper, {"search": " ".join(LONGEST_NOTE[:20])})
+    assert seconds < limit, f"a search took {seconds:.1f} s, and may take {limit:.1f} s"
+
+
 def main():
     settings = {"ADMIN_EMAIL": KEEPER["email"], "ADMIN_PASSWORD": KEEPER["password"]}
     with open("server.log", "w") as log:
@@ -84,6 +98,7 @@ def main():
         try:
             keeper = sign_in_once_started()
             fill(keeper)
+            check_cost_of_queries(keeper)
             check_every_read(keeper)
         finally:
             server.terminate()
