@@ -82,11 +82,26 @@ def seconds_for(keeper, query):
     return time.monotonic() - start
 
 
+# Each of a query's texts, at sizes up to a request's limit. No two parts are alike, and every
+# timing has each of the words that come from its note.
+def costly_texts():
+    pieces = [LONGEST_NOTE[at : at + size] for size in range(1, 11) for at in range(301 - size)]
+    for count in [20, 300, 2900]:
+        yield "search", " ".join(pieces[:count])
+    for count in [20, 300, 2900, 120_000]:
+        numbers = range(count, 0, -1)
+        yield "search", " ".join(f"{n}" for n in numbers)
+        yield "filter", ",".join(f"build:{n}" for n in numbers)
+        yield "filter", ",".join(f"standing:{n}" for n in numbers)
+        yield "sort", ",".join(f"{n}" for n in numbers)
+
+
 # The limit follows the machine's speed, so that a slow one passes too.
 def check_cost_of_queries(keeper):
     limit = 2 + 20 * seconds_for(keeper, {})
-    seconds = seconds_for(keeper, {"search": " ".join(LONGEST_NOTE[:20])})
-    assert seconds < limit, f"a search took {seconds:.1f} s, and may take {limit:.1f} s"
+    for field, text in costly_texts():
+        seconds = seconds_for(keeper, {field: text})
+        assert seconds < limit, f"a {field} of {len(text)} characters took {seconds:.1f} s"
 
 
 def main():
