@@ -1,4 +1,5 @@
 // The log of every timing, including those that are withdrawn.
+import calls
 import fields
 import text_search
 import extra/data_table { Query, ServerPage }
@@ -9,6 +10,12 @@ import ./access
 import ./account
 import ./setups
 import ./state { State, Timing }
+
+// That's more than all of a row's text.
+const max_search_chars = 600
+
+// That's room for a filter of some 400 builds.
+const max_choice_bytes = 4096
 
 pub type Standing = counted | withdrawn
 
@@ -30,6 +37,7 @@ pub data Entry {
 pub Entry is fields.Fields
 
 export query page(user: User, db: State, query: Query) -> ServerPage<Entry> {
+  check_size(query)
   var found = matching(db, user, query)
 
   // There's no sorting by value, which would rank timings from different setups.
@@ -38,20 +46,45 @@ export query page(user: User, db: State, query: Query) -> ServerPage<Entry> {
   ServerPage { rows: ids.rows.map(id => entry_for(db, user, id)), total: ids.total, query }
 }
 
-// The oldest is first.
-fn matching(db: State, user: User, query: Query) -> List<TimingId> {
-  (words, standings) = (query.search_words(), query.filter_values("standing"))
-  build_ids = query.filter_values("build")
-  access.timing_ids(db, user).filter(id => {
-    entry = entry_for(db, user, id)
-    (build_ids.is_empty() or build_ids.has("{entry.build_id}"))
-      and (standings.is_empty() or standings.has(entry.standing.name))
-      and words.all(word => entry.mentions(word))
-  })
+// Reading a query takes time that grows with the square of its size.
+fn check_size(query: Query) {
+  if query.search.char_count() > max_search_chars {
+    fail calls.invalid("Search for at most {max_search_chars} characters.")
+  }
+
+  if query.filter.size + query.sort.size > max_choice_bytes {
+    fail calls.invalid("Choose fewer filters.")
+  }
 }
 
-fn Entry.mentions(self, word: Str) -> Bool {
-  text_search.contains("{@build} {@setup} {@author} {@note}", word)
+// The oldest is first.
+fn matching(db: State, user: User, query: Query) -> List<TimingId> {
+  (words, standings) = (query.search_words(), Set.of(query.filter_values("standing")))
+  build_ids = Set.of(query.filter_values("build"))
+  var found = List<TimingId>(), searched: Timing? = none, has_words = true
+  for id in access.timing_ids(db, user) {
+    timing = access.timing(db, user, id)
+    if build_ids.size > 0 and not build_ids.has("{timing.build_id}") { continue }
+    if standings.size > 0 and not standings.has(standing_of(timing).name) { continue }
+
+    // Timings that were saved together differ only in their values, so one search does for all.
+    if not words.is_empty()
+        and searched.map(it => Timing { ..it, micros: timing.micros }) != timing {
+      text = entry_for(db, user, id).folded_text()
+      has_words = words.all(word => text.contains(word))
+      searched = timing
+    }
+
+    if has_words { found.push(id) }
+  }
+
+  found
+}
+
+fn Entry.folded_text(self) -> Text { text_search.fold("{@build} {@setup} {@author} {@note}") }
+
+fn standing_of(timing: Timing) -> Standing {
+  if timing.is_withdrawn() { :withdrawn } else { :counted }
 }
 
 fn entry_for(db: State, user: User, id: TimingId) -> Entry {
@@ -67,7 +100,7 @@ fn entry_for(db: State, user: User, id: TimingId) -> Entry {
     note: timing.note,
     author: account.name_of(db, timing.author_id),
     recorded_at: timing.recorded_at,
-    standing: if timing.is_withdrawn() { :withdrawn } else { :counted },
+    standing: standing_of(timing),
     withdrawn_by: timing.withdrawn_by.map(person_id => account.name_of(db, person_id)),
     may_change: access.may_change(user.id, user.role, timing.author_id),
   }

@@ -1,7 +1,7 @@
 import random
 import test_tabs { css }
 import server/scenarios
-import ../share/values { Note }
+import ../share/values { Name, Note }
 import ./account { joined, signed_in }
 import ./comparisons
 import ./lab { add_build, add_machine, logged, measure }
@@ -99,5 +99,30 @@ test "a search and the filters give just the matching timings, a page at a time"
         expect found == wanted
       }
     }
+  })
+}
+
+test "a search may have all of a row's text, and a longer one is refused"
+    with scenarios, test_tabs {
+  play(() => {
+    keeper = signed_in("keeper")
+    (machine, build, note) = ("m".repeat(60), Name("b".repeat(60)), Note("é ".repeat(150)))
+    _ = keeper.send(Server.timings.record(add_machine(keeper, machine).id, build, "10", note))
+    search = "{build} {machine} #1 Lab keeper {note}".pad_end(600)
+    expect keeper.send(Server.log.page(Query { search })).total == 1
+
+    tab = keeper.open_tab("/log?search={"b".repeat(601)}")
+    expect tab.is_visible("Search for at most 600 characters.")
+  })
+}
+
+test "a filter may have 400 builds, but not 500" with scenarios {
+  play(() => {
+    keeper = signed_in("keeper")
+    measure(keeper, add_machine(keeper, "osprey"), "v1", "10")
+    ticked = List.filled_by(500, i => "build:{i + 1}")
+    expect keeper.send(Server.log.page(Query { filter: ticked[..400].join(",") })).total == 1
+    expect keeper.send(Server.log.page(Query { filter: ticked.join(",") })) fails e
+      and e.message == "Choose fewer filters."
   })
 }
