@@ -135,3 +135,17 @@ test "a build's name that's typed with other spacing is that build" with test_ta
     expect logged(keeper).map(entry => entry.build) == ["rc 1", "rc 1"]
   })
 }
+
+test "Back doesn't move typed timings to another setup" with test_tabs {
+  play(() => {
+    keeper = signed_in("keeper")
+    (_, heron) = (add_machine(keeper, "osprey"), add_machine(keeper, "heron"))
+    tab = keeper.open_tab("/record?build=v1&setup={heron.id}")
+    tab.click("Record")
+    tab.type("Setup", "osprey #1 (current)")
+    tab.type("Timings in microseconds", "20")
+    tab.back()
+    tab.click("Save timings")
+    expect logged(keeper).map(entry => entry.setup) == ["osprey #1"]
+  })
+}
