@@ -1,8 +1,10 @@
+import random
 import tasks
 import test_tabs { css }
 import server/scenarios { anonymous, kill, start, wait }
+import ../share/values { MachineId }
 import ./account { joined, signed_in }
-import ./lab { add_machine, logged, measure, replace_setup }
+import ./lab { add_machine, latest_setup, logged, measure, replace_setup }
 import ./main { play, play_without_page }
 
 with scenarios
@@ -147,5 +149,47 @@ test "Back doesn't move typed timings to another setup" with test_tabs {
     tab.back()
     tab.click("Save timings")
     expect logged(keeper).map(entry => entry.setup) == ["osprey #1"]
+  })
+}
+
+type Move = select | type_timings | turn | reload | away | new_setup
+
+const timings_field = "Timings in microseconds"
+
+test "wherever typed timings are shown, it's with the setup that was selected for them" (seed: u32)
+    with test_tabs {
+  set_time_limit(2m)
+  play(() => {
+    keeper = signed_in("keeper")
+    _ = (add_machine(keeper, "osprey"), add_machine(keeper, "heron"))
+
+    // The history has a suggestion's address and then the plain one. A turn goes to the other.
+    tab = keeper.open_tab("/record?build=v1&setup=2")
+    var rng = random.new(seed), selected_for = Map<Text, Text>(), can_go_forward = false
+    for step in 1..=40 {
+      move = rng.choice(Move.all) else never
+      match move {
+        :select => tab.type("Setup", rng.choice(tab.texts(css("option"))[1..]) else never)
+        :type_timings => tab.type(timings_field, "{step}")
+        :turn if not tab.address().contains("build=") => tab.back()
+        :turn if can_go_forward => tab.forward()
+        :turn => tab.click("Record")
+        :reload => tab.reload()
+        :away => {
+          tab.click("Machines")
+          tab.back()
+        }
+        :new_setup => _ = replace_setup(keeper, latest_setup(keeper, MachineId(rng.between(1, 2))))
+      }
+
+      if move is :turn | :away { can_go_forward = move is :turn }
+      wait(2s)
+      (typed, setup) = (tab.value(timings_field), tab.value("Setup"))
+      if typed.is_empty() { continue }
+      if move is :select | :type_timings { selected_for[typed] = setup }
+
+      // With none selected, the form asks for one.
+      expect setup == "0" or selected_for.get(typed) == setup
+    }
   })
 }
