@@ -152,7 +152,7 @@ test "Back doesn't move typed timings to another setup" with test_tabs {
   })
 }
 
-type Move = select | type_timings | turn | reload | away | new_setup
+type Move = select | type_timings | save | turn | reload | away | new_setup
 
 const timings_field = "Timings in microseconds"
 
@@ -171,6 +171,7 @@ test "wherever typed timings are shown, it's with the setup that was selected fo
       match move {
         :select => tab.type("Setup", rng.choice(tab.texts(css("option"))[1..]) else never)
         :type_timings => tab.type(timings_field, "{step}")
+        :save => tab.click("Save timings")
         :turn if not tab.address().contains("build=") => tab.back()
         :turn if can_go_forward => tab.forward()
         :turn => tab.click("Record")
@@ -191,5 +192,19 @@ test "wherever typed timings are shown, it's with the setup that was selected fo
       // With none selected, the form asks for one.
       expect setup == "0" or selected_for.get(typed) == setup
     }
+  })
+}
+
+test "a reload keeps the setup that was selected, and not the one that was suggested"
+    with test_tabs {
+  play(() => {
+    keeper = signed_in("keeper")
+    (osprey, heron) = (add_machine(keeper, "osprey"), add_machine(keeper, "heron"))
+    tab = keeper.open_tab("/record?build=v1&setup={heron.id}")
+    tab.type("Setup", "osprey #1 (current)")
+    tab.type(timings_field, "20")
+    tab.click("Save timings")
+    tab.reload()
+    expect tab.value("Setup") == "{osprey.id}"
   })
 }

@@ -22,7 +22,11 @@ view RecordScreen(
 ) at "/record" in Shell {
   live lab = await Server.machines.list()
   live known = await Server.builds.list()
+
+  // The address only gives their first values. Back changes it without leaving this screen, and
+  // that mustn't move what's been typed to another setup.
   var build_name = Text(build)
+  var chosen_setup = @setup
   var typed = ""
   live matches = @known.map(it => Text(it.name)).filter(name => is_offered(name, @build_name))
 
@@ -31,8 +35,8 @@ view RecordScreen(
 
     name = Name.of(Text(@build_name.trim()))
       else fail calls.invalid("Enter a build's name, of up to 60 characters.")
-    if @setup == 0 { fail calls.invalid("Select the setup that you measured on.") }
-    _ = await Server.timings.record(SetupId(@setup), name, @typed, note)
+    if @chosen_setup == 0 { fail calls.invalid("Select the setup that you measured on.") }
+    _ = await Server.timings.record(SetupId(@chosen_setup), name, @typed, note)
     @typed = ""
     toasts.show("Recorded for {name}.", kind: :success)
     if baseline is some(from) and candidate is some(to) {
@@ -64,7 +68,14 @@ view RecordScreen(
           view row(name) { {name} }
         </combobox.Combobox>
       </label>
-      <SetupChoice lab={@lab} chosen={edit @setup}/>
+      <SetupChoice
+        lab={@lab}
+        chosen={@chosen_setup}
+        on.choose={
+          @chosen_setup = value
+          @setup = value  // so that a reload keeps it
+        }
+      />
       <label>
         "Timings in microseconds"
         <textarea
@@ -95,19 +106,19 @@ fn preview(typed: Str) -> Text {
 }
 
 // Only the person changes `chosen`. A setup that starts while they type is just one more option.
-view SetupChoice(lab: List<ShownMachine>, edit chosen: Int) {
+view SetupChoice(lab: List<ShownMachine>, chosen: Int, on.choose: Int) {
   live offered = lab.flat_map(machine => machine.setups).sorted_by(setup => Int(setup.status))
 
   <label>
     "Setup"
-    <select value={edit @chosen}>
+    <select value={chosen} on.change={on.choose(value)}>
       <option value="0">"Select where you measured…"</option>
       for setup in @offered {
         <option value="{setup.id}">"{setup.label} ({setup.status.name})"</option>
       }
     </select>
   </label>
-  if @offered.first_where(it => Int(it.id) == @chosen) is some(selected) {
+  if @offered.first_where(it => Int(it.id) == chosen) is some(selected) {
     <p class="muted note">{selected.description}</p>
     if selected.status is not :current {
       <p class="alert warning">
