@@ -102,3 +102,16 @@ test "a link gets a caution just if its builds' timings overlap" with test_tabs 
     expect cautions.size == Int(overlaps) and cautions.all(words => words.contains("overlap"))
   })
 }
+
+test "a build can be chosen though many newer names begin with its own" with test_tabs {
+  play(() => {
+    keeper = signed_in("keeper")
+    _ = add_build(keeper, "v1")
+    for patch in 1..=50 { _ = add_build(keeper, "v1.{patch}") }
+    tab = keeper.open_tab("/")
+    tab.type("Baseline", "v1")
+    expect tab.texts(css("[role=option] .build")).has("v1")
+    tab.press("enter")
+    expect tab.value("Baseline") == "v1"
+  })
+}
