@@ -1,9 +1,10 @@
+import random
 import tasks
 import test_tabs { css }
 import server/saved_state
 import server/scenarios
 import ./account { joined, signed_in }
-import ./lab { add_build }
+import ./lab { add_build, add_machine }
 import ./main { play, play_without_page }
 import ./state { empty_state }
 
@@ -95,4 +96,30 @@ fn renaming(id: BuildId, was: Name, now: Name) -> calls.ExportCall<Details> {
     id,
     Edit.of(Details { name: was, note: "" }, Details { name: now, note: "" }),
   )
+}
+
+// With so few letters, most names are part of others, and of the notes.
+test "in each field for a build, typing its name offers it first" (seed: u32) with test_tabs {
+  set_time_limit(2m)
+  play(() => {
+    keeper = signed_in("keeper")
+    _ = add_machine(keeper, "osprey")
+    var rng = random.new(seed), names = List<Text>()
+    for _ in 0..12 {
+      letters = List.filled_by(rng.between(1, 3), _ => Text(rng.choice(["a", "á", "1"]) else never))
+      name = letters.join(rng.choice(["", " "]) else never)
+      details = Details { name: Name(name), note: "a1 a 1 aa 11" }
+      if keeper.post_call(Server.builds.add(details)).status() == 200 { names.push(name) }
+    }
+
+    (compare, record) = (keeper.open_tab("/"), keeper.open_tab("/record"))
+    for name in names {
+      for typed in [copy name, name.replace(" ", "").upper_ascii()] {
+        compare.type("Baseline", typed)
+        expect compare.texts(css("[role=option] .build")).first() == name
+        record.type("Build", typed)
+        expect record.texts(css("[role=option]")).first() == name
+      }
+    }
+  })
 }
