@@ -6,6 +6,7 @@ import widgets/combobox
 import ../../share/values { BuildId }
 import ../../src/builds { ShownBuild }
 import ../../src/comparisons
+import ./build_search { name_contains, named_first }
 import ./chain_view { Chain }
 import ./gap_view { Gap }
 import ./layout { Shell }
@@ -63,8 +64,12 @@ fn show(baseline: BuildId, candidate: BuildId) {
 // The field goes back to the chosen build when it's left, so it never disagrees with the answer.
 view BuildPicker(label: Str, chosen: Text, known: List<ShownBuild>, on.pick: BuildId) {
   var typed: Text? = none
-  live matches =
-    known.filter(build => text_search.contains("{build.name} {build.note}", @typed else ""))
+  live search = @typed else ""
+  live found = known.filter(build => {
+    name_contains(build, @search) or text_search.contains("{build.name} {build.note}", @search)
+  })
+
+  live matches = named_first(@found, @search)
 
   <label>
     {label}

@@ -1,15 +1,14 @@
 // The form where a developer types in timings.
 import calls
 import router
-import text_search
 import widgets/combobox
 import widgets/toasts
 import ../../share/micros
-import ../../share/spelling
 import ../../share/values { BuildId, Name, Note, SetupId }
 import ../../src/builds
 import ../../src/machines { ShownMachine }
 import ../../src/timings
+import ./build_search { name_contains, named_first }
 import ./figures
 import ./layout { Field, Shell }
 
@@ -28,7 +27,8 @@ view RecordScreen(
   var build_name = Text(build)
   var chosen_setup = @setup
   var typed = ""
-  live matches = @known.map(it => Text(it.name)).filter(name => is_offered(name, @build_name))
+  live found = @known.filter(it => name_contains(it, @build_name))
+  live matches = named_first(@found, @build_name).map(it => Text(it.name))
 
   action save(note: Note) {
     skip if running
@@ -90,11 +90,6 @@ view RecordScreen(
       <footer><button class="primary">"Save timings"</button></footer>
     </form>
   }
-}
-
-// The server ignores spacing, so this has to, or the form would call a known build new.
-fn is_offered(name: Str, typed: Str) -> Bool {
-  text_search.contains(spelling.without_spacing(name), spelling.without_spacing(typed))
 }
 
 fn preview(typed: Str) -> Text {
