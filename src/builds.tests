@@ -123,3 +123,20 @@ test "in each field for a build, typing its name offers it first" (seed: u32) wi
     }
   })
 }
+
+const new_build_notice = "will be added as a new build."
+
+test "the record form says so if its suggested build has been renamed meanwhile" with test_tabs {
+  play(() => {
+    keeper = signed_in("keeper")
+    _ = add_machine(keeper, "osprey")
+    (first, _) = (add_build(keeper, "v1"), add_build(keeper, "v2"))
+    tab = keeper.open_tab("/")
+    tab.click("Record v1 on osprey #1")
+    tab.type("Timings in microseconds", "10")
+    expect not tab.screen().contains(new_build_notice)
+    _ = keeper.send(renaming(first, "v1", each("v1.0", "first")))
+    scenarios.wait(5s)
+    expect tab.screen().contains(new_build_notice)
+  })
+}
