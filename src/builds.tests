@@ -2,7 +2,7 @@ import random
 import tasks
 import test_tabs { css }
 import server/saved_state
-import server/scenarios
+import server/scenarios { TestClient }
 import ./account { joined, signed_in }
 import ./lab { add_build, add_machine }
 import ./main { play, play_without_page }
@@ -98,7 +98,12 @@ fn renaming(id: BuildId, was: Name, now: Name) -> calls.ExportCall<Details> {
   )
 }
 
-// With so few letters, most names are part of others, and of the notes.
+// With so few letters, most names are part of others.
+fn drawn_name(edit rng: random.Rng) -> Text {
+  letters = List.filled_by(rng.between(1, 3), _ => Text(rng.choice(["a", "á", "1"]) else never))
+  letters.join(rng.choice(["", " "]) else never)
+}
+
 test "in each field for a build, typing its name offers it first" (seed: u32) with test_tabs {
   set_time_limit(2m)
   play(() => {
@@ -106,8 +111,7 @@ test "in each field for a build, typing its name offers it first" (seed: u32) wi
     _ = add_machine(keeper, "osprey")
     var rng = random.new(seed), names = List<Text>()
     for _ in 0..12 {
-      letters = List.filled_by(rng.between(1, 3), _ => Text(rng.choice(["a", "á", "1"]) else never))
-      name = letters.join(rng.choice(["", " "]) else never)
+      name = drawn_name(edit rng)
       details = Details { name: Name(name), note: "a1 a 1 aa 11" }
       if keeper.post_call(Server.builds.add(details)).status() == 200 { names.push(name) }
     }
@@ -140,3 +144,23 @@ test "the record form says so if its suggested build has been renamed meanwhile"
     expect tab.screen().contains(new_build_notice)
   })
 }
+
+test "the record form calls a build new just when saving adds one" (seed: u32) with test_tabs {
+  set_time_limit(2m)
+  play(() => {
+    keeper = signed_in("keeper")
+    tab = keeper.open_tab("/record?setup={add_machine(keeper, "osprey").id}")
+    var rng = random.new(seed)
+    for _ in 0..10 {
+      tab.type("Build", drawn_name(edit rng))
+      tab.press("escape")
+      tab.type("Timings in microseconds", "10")
+      (said_new, count) = (tab.screen().contains(new_build_notice), build_count(keeper))
+      tab.click("Save timings")
+      scenarios.wait(1s)
+      expect build_count(keeper) == count + Int(said_new)
+    }
+  })
+}
+
+fn build_count(reader: TestClient) -> Int { reader.send(Server.builds.list()).size }
