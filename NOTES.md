@@ -42,7 +42,9 @@ Comparisons:
 - A timing is above 0 and at most a billion microseconds, with up to three decimals. Up to 200 can be entered at once, and one that can't be read stops them all.
 - A comma inside a number is refused, since "1,250" could mean three things.
 - The median of an even number of timings is halfway between the middle two.
-- Recording a timing under a new name adds that build.
+- Recording a timing under a new name adds that build. The form says so whenever no build has the name, even if that's because one was just renamed.
+- After a save, the form keeps its build, its setup and its note. Only the person changes its setup, and Back or Forward never does.
+- A field for a build offers first the one whose name was typed.
 - The log can't be sorted by value, since that would rank timings from different setups.
 - A search of the log has at most 600 characters, and its filters at most 4,096 bytes, which is some 400 builds.
 - Until two builds are chosen, the newest is compared with the one before it.

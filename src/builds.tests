@@ -4,7 +4,7 @@ import test_tabs { css }
 import server/saved_state
 import server/scenarios { TestClient }
 import ./account { joined, signed_in }
-import ./lab { add_build, add_machine }
+import ./lab { add_build, add_machine, measure }
 import ./main { play, play_without_page }
 import ./state { empty_state }
 
@@ -149,14 +149,13 @@ test "the record form calls a build new just when saving adds one" (seed: u32) w
   set_time_limit(2m)
   play(() => {
     keeper = signed_in("keeper")
-    tab = keeper.open_tab("/record?setup={add_machine(keeper, "osprey").id}")
+    (setup, tab) = (add_machine(keeper, "osprey"), keeper.open_tab("/record"))
     var rng = random.new(seed)
     for _ in 0..10 {
-      tab.type("Build", drawn_name(edit rng))
-      tab.press("escape")
-      tab.type("Timings in microseconds", "10")
+      name = drawn_name(edit rng)
+      tab.type("Build", name)
       (said_new, count) = (tab.screen().contains(new_build_notice), build_count(keeper))
-      tab.click("Save timings")
+      measure(keeper, setup, name, "10")
       scenarios.wait(1s)
       expect build_count(keeper) == count + Int(said_new)
     }

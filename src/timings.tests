@@ -100,7 +100,7 @@ test "a form keeps its setup if the keeper starts a new one meanwhile" with test
     expect tab.is_visible("3 timings, with a median of 10.5 µs")
     _ = replace_setup(keeper, setup)
     wait(1m)
-    expect tab.has_text(css(".alert"), "osprey #1 is no longer in use.")
+    expect tab.has_text(css(".alert.warning"), "osprey #1 is no longer in use.")
 
     tab.set_network(each(:ok, :lost_reply(1)))
     tab.click("Save timings")

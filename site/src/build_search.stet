@@ -15,3 +15,9 @@ pub fn named_first(found: [ShownBuild], typed: Str) -> List<ShownBuild> {
   named = found.filter(build => spelling.key_of(build.name) == key)
   named.sorted_by(build => build.name != typed) + found.filter(build => not named.has(build))
 }
+
+// Whether recording a timing under this name would add a build.
+pub fn is_new(known: [ShownBuild], typed: Str) -> Bool {
+  key = spelling.key_of(typed)
+  not key.is_empty() and known.all(build => spelling.key_of(build.name) != key)
+}

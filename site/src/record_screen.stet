@@ -8,7 +8,7 @@ import ../../share/values { BuildId, Name, Note, SetupId }
 import ../../src/builds
 import ../../src/machines { ShownMachine }
 import ../../src/timings
-import ./build_search { name_contains, named_first }
+import ./build_search { is_new, name_contains, named_first }
 import ./figures
 import ./layout { Field, Shell }
 
@@ -61,13 +61,15 @@ view RecordScreen(
           placeholder="Choose one, or type a new name"
           text={@build_name}
           options={@matches[..min(@matches.size, 30)]}
-          no_options="This will be added as a new build."
           on.input={@build_name = value}
           on.pick={@build_name = value}
         >
           view row(name) { {name} }
         </combobox.Combobox>
       </label>
+      if is_new(@known, @build_name) {
+        <p class="alert">"“{@build_name.trim()}” will be added as a new build."</p>
+      }
       <SetupChoice
         lab={@lab}
         chosen={@chosen_setup}
