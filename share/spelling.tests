@@ -7,3 +7,7 @@ test "anything else does" {
   names = ["lab1", "lab-1", "lab_1", "lab.1", "lab01", "láb1"]
   expect Set.of(names.map(name => key_of(name))).size == names.size
 }
+
+test "a control character or a hidden one before an accent doesn't make another name" {
+  expect key_of(each("é1\u{1}", "é\u{7f}1", "e\u{200b}\u{301}1")) == key_of("é1")
+}
