@@ -163,3 +163,14 @@ test "the record form calls a build new just when saving adds one" (seed: u32) w
 }
 
 fn build_count(reader: TestClient) -> Int { reader.send(Server.builds.list()).size }
+
+test "a build isn't given a name that doesn't show" {
+  play(() => {
+    keeper = signed_in("keeper")
+    (setup, id) = (add_machine(keeper, "osprey"), add_build(keeper, "v1"))
+    (name, refusal) = (each("\u{ad}", "\u{200e} \u{1}"), "Enter a name that shows.")
+    expect add_build(keeper, name) fails e and e.message == refusal
+    expect keeper.send(renaming(id, "v1", Name(name))) fails e and e.message == refusal
+    expect measure(keeper, setup, name, "10") fails e and e.message == refusal
+  })
+}

@@ -79,3 +79,13 @@ test "a developer can't change a machine, and a visitor can't see one" {
     expect anonymous().send(Server.machines.one(id)) fails e and e.kind is :signed_out
   })
 }
+
+test "a machine isn't given a name that doesn't show" {
+  play(() => {
+    keeper = signed_in("keeper")
+    (id, refusal) = (add_machine(keeper, "osprey").machine_id, "Enter a name that shows.")
+    expect add_machine(keeper, "\u{200e}") fails e and e.message == refusal
+    renaming = Server.machines.rename(id, Edit.of("osprey", "\u{ad}"))
+    expect keeper.send(renaming) fails e and e.message == refusal
+  })
+}
