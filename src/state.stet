@@ -194,6 +194,20 @@ pub State is saved_state.Stored {
     kept_build_names = tx.keeps_rule("a build isn't given another's name", builds_differ)
     proved require kept_build_names
 
+    // A stricter `Name` would keep the store from opening on a row that an earlier release saved.
+    names_show = machines.all_new_values(
+      before.machines,
+      machine => spelling.key_of(machine.name),
+      name => not name.is_empty(),
+    )
+      and builds.all_new_values(
+        before.builds,
+        build => spelling.key_of(build.name),
+        name => not name.is_empty(),
+      )
+    kept_showing = tx.keeps_rule("a machine or a build is given a name that shows", names_show)
+    proved require kept_showing
+
     own_timings = timings.all_new_values(
       before.timings,
       timing => timing.author_id,

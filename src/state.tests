@@ -134,6 +134,12 @@ test "a machine or a build isn't given another's name" {
   expect not is_allowed("ann", db => db.builds.put(v2, build_by("ann", "v 1")))
 }
 
+test "a machine or a build is given a name that shows" {
+  (rule, name) = ("a machine or a build is given a name that shows", Name("\u{ad}"))
+  expect broken_rule("kim", db => db.machines.put(osprey, Machine { name })) == rule
+  expect broken_rule("ann", db => db.builds.put(v1, build_by("ann", name))) == rule
+}
+
 test "a timing is withdrawn in the caller's name" {
   rule = "a timing is withdrawn in the caller's name"
   blamed = Timing { ..anns_timing, withdrawn_by: "bo" }
