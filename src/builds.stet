@@ -58,7 +58,7 @@ pub fn find_or_add(edit db: State, tx: Tx, name: Name) -> BuildId {
 fn insert(edit db: State, tx: Tx, details: Details) -> BuildId {
   id = BuildId(Int(db.builds.all().keys().max() else BuildId(0)) + 1)
   Details { name, note } = details
-  check_name_is_free(db, id, name)
+  check_name(db, id, name)
   db.builds.insert(id, Build { name, note, author_id: tx.user_id, added_at: tx.now })
   id
 }
@@ -72,12 +72,16 @@ export mutation update(
 ) -> Details {
   saved = access.build_to_edit(db, user, tx, id)
   Details { name, note } = details.over(Details { name: saved.name, note: saved.note })
-  check_name_is_free(db, id, name)
+  check_name(db, id, name)
   db.builds.put(id, Build { ..saved, name, note })
   Details { name, note }
 }
 
-fn check_name_is_free(db: State, id: BuildId, name: Str) {
+fn check_name(db: State, id: BuildId, name: Str) {
+  if spelling.key_of(name).is_empty() {
+    fail calls.invalid("Enter a name that shows.", field: "name")
+  }
+
   holder = other_called(db, id, name) else return
   fail calls.invalid("There's already a build called {holder.name}.", field: "name")
 }

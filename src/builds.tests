@@ -74,9 +74,9 @@ test "builds that were saved under one name keep it, and timings aren't guessed 
   db.builds.insert(BuildId(1), build)
   db.builds.insert(BuildId(2), Build { ..build, name: "lab1" })
 
-  expect check_name_is_free(db, BuildId(2), each("lab1", "lab 2")) succeeds
-  expect check_name_is_free(db, BuildId(2), "lab 1") fails _
-  expect check_name_is_free(db, BuildId(3), "l ab1") fails _
+  expect check_name(db, BuildId(2), each("lab1", "lab 2")) succeeds
+  expect check_name(db, BuildId(2), "lab 1") fails _
+  expect check_name(db, BuildId(3), "l ab1") fails _
   expect find_or_add(edit db, tx, "Lab 1") == BuildId(1)
   expect find_or_add(edit db, tx, "Lab1") == BuildId(2)
   expect find_or_add(edit db, tx, "l ab1") fails e and e.message.starts_with("Several builds")

@@ -33,7 +33,7 @@ export mutation add(
   description: Description,
 ) -> MachineId {
   id = MachineId(db.machines.size() + 1)
-  check_name_is_free(db, id, name)
+  check_name(db, id, name)
   db.machines.insert(id, Machine { name })
   _ = setups.begin(edit db, tx, id, description)
   id
@@ -42,7 +42,7 @@ export mutation add(
 export mutation rename(keeper: Staff, edit db: State, id: MachineId, name: Edit<Name>) -> Name {
   var machine = access.machine(db, User.of_staff(keeper), id)
   machine.name = name.over(machine.name)
-  check_name_is_free(db, id, machine.name)
+  check_name(db, id, machine.name)
   db.machines.put(id, machine)
   machine.name
 }
@@ -53,7 +53,11 @@ export mutation set_retired(keeper: Staff, edit db: State, id: MachineId, is_ret
   db.machines.put(id, Machine { ..machine, is_retired })
 }
 
-fn check_name_is_free(db: State, id: MachineId, name: Str) {
+fn check_name(db: State, id: MachineId, name: Str) {
+  if spelling.key_of(name).is_empty() {
+    fail calls.invalid("Enter a name that shows.", field: "name")
+  }
+
   holder = other_called(db, id, name) else return
   fail calls.invalid("There's already a machine called {holder.name}.", field: "name")
 }

@@ -43,9 +43,9 @@ test "machines that were saved under one name keep it, and no other gets it" {
   var db = empty_state()
   db.machines.insert(MachineId(1), Machine { name: "lab 1" })
   db.machines.insert(MachineId(2), Machine { name: "lab1" })
-  expect check_name_is_free(db, MachineId(2), each("lab1", "lab 2")) succeeds
-  expect check_name_is_free(db, MachineId(2), "lab 1") fails _
-  expect check_name_is_free(db, MachineId(3), "l ab1") fails _
+  expect check_name(db, MachineId(2), each("lab1", "lab 2")) succeeds
+  expect check_name(db, MachineId(2), "lab 1") fails _
+  expect check_name(db, MachineId(3), "l ab1") fails _
 }
 
 test "the list shows each machine's latest setup, with retired machines last" with test_tabs {

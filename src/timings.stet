@@ -38,7 +38,9 @@ export mutation record(
 
   // Any setup takes timings, even one that has been replaced or retired.
   claim if micros.read_all(timings) returns _ and old db.setups.has(setup_id) {
-    succeeds or old db.builds.count_by(it => it.name, spelling.key_of(build)) > 1
+    succeeds
+      or spelling.key_of(build).is_empty()
+      or old db.builds.count_by(it => it.name, spelling.key_of(build)) > 1
   }
 
   values = micros.read_all(timings) catch e { fail calls.invalid(e.message, field: "timings") }

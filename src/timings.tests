@@ -121,6 +121,10 @@ test "no setup is selected for anyone, and a mistake is explained" with test_tab
     tab.click("Save timings")
     expect tab.has_text(css("body"), "“12,5” has a comma in it.")
     expect tab.value("Timings in microseconds") == "12,5"
+    tab.type("Build", "\u{ad}")
+    tab.type("Timings in microseconds", "12.5")
+    tab.click("Save timings")
+    expect tab.has_text(css("body"), "Enter a name that shows.")
   })
 }
 
