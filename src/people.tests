@@ -1,7 +1,8 @@
+import tasks
 import test_tabs { open_tab }
 import server/scenarios { TestClient, anonymous, checkpoint }
 import ./account { mailed_code, signed_in }
-import ./main { play }
+import ./main { play, play_without_page }
 import ./people
 import ./reset
 import ./roles { Role }
@@ -57,5 +58,22 @@ test "a keeper can disable another, even the first, but not themselves" with sce
     ann.send(Server.people.set_disabled(id_of(ann, "keeper"), true))
     expect first.send(Server.people.list()) fails e and e.kind is :signed_out
     expect ann.send(Server.people.set_disabled(ann_id, true)) fails e and e.kind is :forbidden
+  })
+}
+
+test "when two keepers put each other out at once, one is left" with scenarios {
+  play_without_page(() => {
+    (first, (ann, ann_id)) = (signed_in("keeper"), invited("ann", :keeper))
+    (rivals, disables) =
+      ([(copy first, ann_id), (copy ann, id_of(ann, "keeper"))], each(false, true))
+    _ = simulate(only: [], () => tasks.map(rivals, ((keeper, id)) => {
+      if disables {
+        keeper.post_call(Server.people.set_disabled(id, true))
+      } else {
+        keeper.post_call(Server.people.set_role(id, :developer))
+      }
+    }))
+
+    expect [first, ann].count(it => it.post_call(Server.people.list()).status() == 200) == 1
   })
 }
