@@ -52,7 +52,8 @@ fn all_samples(db: State, user: User) -> List<Sample> {
       it.withdrawn_by is not none or grouped.has((it.setup_id, it.build_id))
     }
 
-    timing = db.timings_for(user).get(id) else panic("the id came from this table")
+    prove db.timing(id) is not none
+    timing = db.timings_for(user).get(id) else never
     if timing.is_withdrawn() { continue }
     grouped.get_or_insert((timing.setup_id, timing.build_id), []).push(timing.micros)
   }
