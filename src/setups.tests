@@ -73,3 +73,18 @@ test "a retired machine gets no new setup" {
       and e.message == "osprey #1 is no longer in use."
   })
 }
+
+test "a click beside a dialog doesn't lose what's been typed in it" with test_tabs {
+  play(() => {
+    keeper = signed_in("keeper")
+    tab = keeper.open_tab("/machines/{add_machine(keeper, "osprey").machine_id}")
+    tab.click("Start a new setup")
+    tab.type("What has changed?", "Turbo off")
+    tab.point_at(css("dialog"), -40.0, 20.0)
+    tab.pointer_down()
+    tab.pointer_up()
+    expect tab.count(css("dialog")) == 1 and tab.value("What has changed?") == "Turbo off"
+    tab.press("escape")
+    expect tab.count(css("dialog")) == 0
+  })
+}
