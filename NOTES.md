@@ -47,6 +47,7 @@ Comparisons:
 - A field for a build offers first the one whose name was typed.
 - The log can't be sorted by value, since that would rank timings from different setups.
 - A search of the log has at most 600 characters, and its filters at most 4,096 bytes, which is some 400 builds.
+- Cancel or Escape closes a form's dialog and drops what was typed. A click outside it does nothing.
 - Until two builds are chosen, the newest is compared with the one before it.
 - Up to three measurements are suggested: single ones first, and then those that give a shorter chain. On a setup that neither build is chained to, the suggestion is to measure both.
 - A difference that rounds to 0.0% is called no change. A link gets a caution if a median rests on one timing, or if the two builds' timings overlap.

@@ -1,13 +1,14 @@
 // The parts of a dialog that holds one form.
 import widgets/dialog
 
+// A click outside would close a plain Dialog, and lose what's been typed.
 pub view FormDialog(title: Str, on.close, children: view()) {
-  <dialog.Dialog class="form-dialog" aria-label={title} on.close={on.close()}>
+  <dialog.AlertDialog class="form-dialog" aria-label={title} on.close={on.close()}>
     <div class="stack">
       <h2>{title}</h2>
       children()
     </div>
-  </dialog.Dialog>
+  </dialog.AlertDialog>
 }
 
 // These go inside the form, so that Cancel can't be pressed while it's being sent.
