@@ -4,7 +4,7 @@ import test_tabs { css }
 import server/saved_state
 import server/scenarios { TestClient }
 import ./account { joined, signed_in }
-import ./lab { add_build, add_machine, measure }
+import ./lab { Seed, add_build, add_machine, measure }
 import ./main { play, play_without_page }
 import ./state { empty_state }
 
@@ -104,7 +104,7 @@ fn drawn_name(edit rng: random.Rng) -> Text {
   letters.join(rng.choice(["", " "]) else never)
 }
 
-test "in each field for a build, typing its name offers it first" (seed: u32) with test_tabs {
+test "in each field for a build, typing its name offers it first" (seed: Seed) with test_tabs {
   set_time_limit(2m)
   play(() => {
     keeper = signed_in("keeper")
@@ -145,7 +145,7 @@ test "the record form says so if its suggested build has been renamed meanwhile"
   })
 }
 
-test "the record form calls a build new just when saving adds one" (seed: u32) with test_tabs {
+test "the record form calls a build new just when saving adds one" (seed: Seed) with test_tabs {
   set_time_limit(2m)
   play(() => {
     keeper = signed_in("keeper")

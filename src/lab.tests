@@ -9,6 +9,9 @@ import ./machines
 import ./setups { ShownSetup }
 import ./timings
 
+// A drawn scene on the page can take seconds, so only so many are tried.
+pub type Seed = u32 where it < 16
+
 // Returns the new machine's first setup.
 pub fn add_machine(keeper: TestClient, name: Str) -> ShownSetup {
   latest_setup(keeper, keeper.send(Server.machines.add(name, "As delivered")))

@@ -4,7 +4,7 @@ import test_tabs { css }
 import server/scenarios { anonymous, kill, start, wait }
 import ../share/values { MachineId }
 import ./account { joined, signed_in }
-import ./lab { add_machine, latest_setup, logged, measure, replace_setup }
+import ./lab { Seed, add_machine, latest_setup, logged, measure, replace_setup }
 import ./main { play, play_without_page }
 
 with scenarios
@@ -160,7 +160,7 @@ type Move = select | type_timings | save | turn | reload | away | new_setup
 
 const timings_field = "Timings in microseconds"
 
-test "wherever typed timings are shown, it's with the setup that was selected for them" (seed: u32)
+test "wherever typed timings are shown, it's with the setup that was selected for them" (seed: Seed)
     with test_tabs {
   set_time_limit(2m)
   play(() => {
