@@ -80,6 +80,8 @@ fn check_comparison(keeper: TestClient, model: Model, from: Int, to: Int) {
     :gap(suggestions) => {
       in_use = model.benches.filter(bench => not bench.is_retired).map(bench => bench.setup_id)
       expect distance(runs, from, to) is none and suggestions.size == min(in_use.size, 3)
+      costs = in_use.map(setup_id => cost_of_bridge(runs, setup_id, from, to)).sorted()
+      expect suggestions.map(it => (Int(it.builds.size), it.length)) == costs[..suggestions.size]
       for advice in suggestions {
         expect in_use.has(advice.setup.id) and advice.setup.status is :current
         taken = advice.builds.map(name => {
@@ -90,6 +92,13 @@ fn check_comparison(keeper: TestClient, model: Model, from: Int, to: Int) {
       }
     }
   }
+}
+
+// The fewest measurements on the setup that would join the builds, and the links that they'd give.
+fn cost_of_bridge(runs: [Run], setup_id: SetupId, from: Int, to: Int) -> (Int, Int) {
+  singles = List.filled_by(build_count, i => Run { setup_id, build: i + 1, micros: 1 })
+  links = singles.filter_map(run => distance(runs + [run], from, to)).min() else return (2, 1)
+  (1, links)
 }
 
 fn values_of(runs: [Run], setup_id: SetupId, name: Str) -> List<Micros> {
