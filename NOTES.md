@@ -1,7 +1,12 @@
 # Notes
 
 ## Open questions
-None.
+The spec is silent on each of these, and each lets someone do harm without breaking a rule below.
+1. May two people go by one name? Today anyone can change theirs to "Lab keeper" or a colleague's, and the log then shows their timings and withdrawals under it. The alternatives are that only a keeper changes names, or that a name in use is refused.
+2. May an author restore a timing that a keeper withdrew? Today they may, and no trace is left. So one that was withdrawn for being measured after a change can count on the old setup again. The alternative is that only a keeper undoes a keeper's withdrawal.
+3. May a build's author rename it once others have measured it? Today they may, with no trace. Swapping two builds' names reverses the verdict on them, and an open form saves for whichever build has its name by then. The alternative is that only a keeper renames such a build.
+4. Should disabling a keeper end the invitations that they sent? Today those last their week, so a keeper who's leaving can come back as one under another address. They're listed under People, where another keeper can withdraw them.
+5. Should there be a limit on how much one person records? There's none, and nothing is erased. A 2 KB request can save 250 KB, since each of a batch's timings has its note. Most screens fetch every build, and a comparison draws every timing in its chain.
 
 ## Rules that always hold
 Who may do what:
@@ -9,13 +14,13 @@ Who may do what:
 - Everyone who is signed in sees every machine, setup, build and timing, and can add builds and timings.
 - Only a keeper starts a new setup, or adds, edits or retires a machine.
 - Only a keeper sees email addresses, invites people, gives roles or disables an account.
-- Nobody records a timing, a build or a setup in someone else's name.
+- Nobody records a timing, a build or a setup under someone else's account.
 - Only its author or a keeper withdraws or restores a timing, or edits a build.
 
 The log:
 - A timing always stays with the setup that its author selected, even if a new one starts while they type.
 - A timing's value, build and author never change, and it's never erased. A wrong one is withdrawn.
-- A withdrawn timing names whoever withdrew it.
+- A withdrawn timing names the account that withdrew it.
 - A machine's setups are numbered 1, 2, 3, in the order that they were started.
 - A setup stays with its machine, and is never erased. Only its description can be corrected.
 - Every timing is of a build and on a setup that exist.

@@ -4,7 +4,7 @@ A speed test log for a trading firm's lab. Developers type in how many microseco
 
     ADMIN_EMAIL=you@example.com ADMIN_PASSWORD=choose-a-password stet run --watch
 
-Open http://127.0.0.1:8081, and sign in with those as the first keeper. Then add a machine, and invite the developers under People. `stet run` prints each invitation in place of mailing it. It needs Node 22.15 or later, and `stet test` needs Chromium too. Any keeper can demote or disable another.
+Open http://127.0.0.1:8081, and sign in with those as the first keeper. Then add a machine, and invite the developers under People. `stet run` prints each invitation in place of mailing it. It needs Node 22.15 or later, and the tests need Chromium and Python 3 too. Any keeper can demote or disable another.
 
 Start reading at src/state.stet, which has the data and its rules, and src/chains.stet, which has the search. src/chain_order.stet says which chain it has to find. The page is in site/, and share/ has what both sides use.
 
@@ -13,13 +13,14 @@ Proved for every mutation, and checked again at run time (src/state.stet):
 - Only a keeper starts a setup or changes a machine.
 - A setup is never erased, and only its description changes. A new one gets its machine's next number, and a retired machine gets none.
 - A saved timing is never erased, and its setup, build, value and author never change. Its setup and its build exist.
-- Nobody adds a timing, a build or a setup in someone else's name, and a withdrawal names whoever made it. Only its author or a keeper changes a timing or a build.
+- Nobody adds a timing, a build or a setup under someone else's account, and a withdrawal names the account that made it. The page shows an account by a name that its owner chooses, which may be someone else's too.
+- Only its author or a keeper changes a timing or a build.
 - A later setup or build gets a higher id, which is how the search tells that it's newer.
-- A machine or a build is never given another's name. Which spellings count as one name is only tested.
+- A machine or a build is never given another's name, or one that's all spacing. What counts as spacing, and which spellings are one name, is only tested.
 
 Proved of recording (src/timings.stet):
 - One timing is saved for each value, on the setup that the request selected, for a build of the name that it gave. Reading the typed values is only tested.
-- Readable values for a setup that exists aren't refused, unless several builds from an earlier release have that name.
+- Readable values for a setup that exists aren't refused, unless the build's name is all spacing, or several builds from an earlier release have it.
 - Its author or a keeper can withdraw or restore a timing, and that changes no other.
 
 Proved of each answer to a comparison, starting from the saved rows (src/comparisons.stet):
@@ -30,18 +31,20 @@ Proved of each answer to a comparison, starting from the saved rows (src/compari
 - Asking the other way round gives the same chain, backward.
 - The search always ends, and never panics, given enough memory.
 - A gap gets one to three suggestions if any machine with a setup is in use. Each is on such a machine's latest setup.
-- Taking a suggestion gives a chain no longer than it promised, if nothing is withdrawn meanwhile (src/bridges.stet).
+- Taking a suggestion gives a chain no longer than it promised, if nothing is withdrawn meanwhile (src/bridges.stet). That's for its builds by id. The form sends a name, and that this leads to the same build is only tested, and needs it not to be renamed.
 
 Where the proofs stop:
-- They take Stet's store and its sign-in on trust. Apart from the search's, they say nothing of a call that panics.
+- They take Stet's store and its sign-in on trust. Apart from the search's, they say nothing of a call that panics. None says anything of a call that runs out of memory or time.
 - The rules are about this release's changes. Of older rows, a start only checks that each setup's machine exists, and each timing's setup and build, and that no two names differ only in case.
 - They end at the server's exports, and at the function that the page takes a median with.
 
 Only tested:
-- The form sends the setup that's selected, and everything that the page shows, including a setup's label and status.
+- The form sends the setup that's selected, and keeps it through Back, Forward and a reload.
+- Everything that the page shows, including a setup's label and status, the builds that a field offers, and the log's search and filters.
+- Every read of the lab answers with 240,000 timings that have the longest notes, and no query of the log takes much longer than a plain one (test/large_lab.py).
 - A comparison of two known builds gets an answer, and valid changes to machines, setups and builds are accepted. Generated histories are checked against a plain model (src/histories.tests).
 - A suggestion's chain is no shorter than promised, it has no needless measurement, and the best ones are those offered.
-- Dividing medians and multiplying the ratios, which is in floating point.
+- Dividing medians and multiplying the ratios, which is in floating point. A difference that's exactly halfway, such as 0.05%, may be rounded either way.
 - Who may see what, and the accounts. A scene is played with and without a secret, to see that outsiders learn nothing of timings, nor developers of email addresses.
 - Calls at the same time, and crashes. The races try a sample of the orders that tasks can run in.
 
