@@ -47,6 +47,10 @@ export mutation add(_user: User, edit db: State, edit tx: Tx, details: Details) 
 
 // If an earlier release saved several builds of this name, the spacing has to say which is meant.
 pub fn find_or_add(edit db: State, tx: Tx, name: Name) -> BuildId {
+  claim if succeeds {
+    db.builds.row(result) is some(named) and spelling.key_of(named.name) == spelling.key_of(name)
+  }
+
   if db.builds.find(it => it.spaced_name, unicode.name_key(name)) is some((id, _)) { return id }
   match db.builds.all_with_key(it => it.name, spelling.key_of(name)).keys() {
     [] => insert(edit db, tx, Details { name, note: "" })

@@ -90,12 +90,7 @@ export query compare(
 
   // No link is shown under another setup, or under other builds' names.
   claim if succeeds and result is some(pair) and pair.outcome is :chain(steps) {
-    every step in steps {
-      step.link.from.setup_id == step.setup.id
-        and step.link.to.setup_id == step.setup.id
-        and is_called(db, step.link.from.build_id, step.from)
-        and is_called(db, step.link.to.build_id, step.to)
-    }
+    every step in steps { is_labeled(db, step) }
   }
 
   // Each suggestion can be taken today, and `bridges.closes_gap` shows that taking it gives a
@@ -118,7 +113,7 @@ export query compare(
   (from, to) = (name_of(db, user, from_id), name_of(db, user, to_id))
   samples = all_samples(db, user)
   outcome: Outcome = match chains.shortest(samples, from_id, to_id) {
-    some(chain) => :chain(chain.map(link => step_for(db, user, link)))
+    some(chain) => :chain(steps_for(db, user, chain))
     none => :gap(suggestions(db, user, samples, from_id, to_id))
   }
 
@@ -131,6 +126,13 @@ spec fn links_of(outcome: Outcome) -> List<Link>? {
 }
 
 spec fn is_called(db: State, id: BuildId, name: Str) -> Bool { db.builds.row(id)?.name == name }
+
+spec fn is_labeled(db: State, step: Step) -> Bool {
+  step.link.from.setup_id == step.setup.id
+    and step.link.to.setup_id == step.setup.id
+    and is_called(db, step.link.from.build_id, step.from)
+    and is_called(db, step.link.to.build_id, step.to)
+}
 
 spec fn would_bridge(
   db: State,
@@ -153,7 +155,18 @@ spec fn describes(db: State, suggestion: Suggestion, bridge: Bridge) -> Bool {
 
 fn name_of(db: State, user: User, id: BuildId) -> Text { access.build(db, user, id).name }
 
+fn steps_for(db: State, user: User, chain: [Link]) -> List<Step> {
+  claim if succeeds { result.map(step => step.link) == chain }
+  claim if succeeds {
+    every step in result { is_labeled(db, step) }
+  }
+
+  chain.map(link => step_for(db, user, link))
+}
+
 fn step_for(db: State, user: User, link: Link) -> Step {
+  claim if succeeds { result.link == link and is_labeled(db, result) }
+
   Step {
     link,
     setup: setups.shown(db, user, link.from.setup_id),
