@@ -1,12 +1,7 @@
 # Notes
 
 ## Open questions
-The spec is silent on each of these, and each lets someone do harm without breaking a rule below.
-1. May two people go by one name? Today anyone can change theirs to "Lab keeper" or a colleague's, and the log then shows their timings and withdrawals under it. The alternatives are that only a keeper changes names, or that a name in use is refused.
-2. May an author restore a timing that a keeper withdrew? Today they may, and no trace is left. So one that was withdrawn for being measured after a change can count on the old setup again. The alternative is that only a keeper undoes a keeper's withdrawal.
-3. May a build's author rename it once others have measured it? Today they may, with no trace. Swapping two builds' names reverses the verdict on them, and an open form saves for whichever build has its name by then. The alternative is that only a keeper renames such a build.
-4. Should disabling a keeper end the invitations that they sent? Today those last their week, so a keeper who's leaving can come back as one under another address. They're listed under People, where another keeper can withdraw them.
-5. Should there be a limit on how much one person records? There's none, and nothing is erased. A 2 KB request can save 250 KB, since each of a batch's timings has its note. Most screens fetch every build, and a comparison draws every timing in its chain.
+1. Should letters that only look alike make one name? Today they don't, for people as for builds, so "Lab keeper" with a Cyrillic "а" is a free name. The alternative is that only a keeper changes people's names.
 
 ## Rules that always hold
 Who may do what:
@@ -16,6 +11,10 @@ Who may do what:
 - Only a keeper sees email addresses, invites people, gives roles or disables an account.
 - Nobody records a timing, a build or a setup under someone else's account.
 - Only its author or a keeper withdraws or restores a timing, or edits a build.
+- Only a keeper restores a timing that someone other than its author withdrew, whenever that was and whatever has become of them.
+- Only a keeper renames a build, even in case or spacing, once someone other than its author has recorded a timing for it, withdrawn or not.
+- Nobody is given a name that another account has, even a disabled or an invited one.
+- An invitation with a known sender can't be accepted once they've been disabled or made a developer, even if that's undone.
 
 The log:
 - A timing always stays with the setup that its author selected, even if a new one starts while they type.
@@ -38,6 +37,14 @@ Comparisons:
 
 ## Other rules
 - There may be several keepers. They also manage the accounts, and there's no role above theirs.
+- People's names follow the rule for builds' names below: case and spacing make no difference, and one that's all spacing is refused. A withdrawn invitation frees its name.
+- People may respell their own name, and an invitation that's sent again may keep or respell its name. That goes for accounts that an earlier release let share a name too, but one that gives the name up can't take it back.
+- A keeper who's added at start-up gets the first free name of "Lab keeper", "Lab keeper 2", "Lab keeper 3" and so on.
+- Disabling a keeper, or making them a developer, withdraws each invitation of theirs that hasn't been accepted, even an expired or a disabled one. An invitation belongs to whoever sent it last.
+- There's no limit on how much one person records, since everyone is invited and can be disabled.
+- Withdrawing a timing that's already withdrawn changes nothing. So to keep an author from restoring what they withdrew, a keeper restores it and withdraws it again.
+- An author gets no Restore button for a timing that only a keeper can restore.
+- The author of a build that they can't rename can still edit its note, and the dialog says why the name is fixed. If it becomes fixed while they type, a rename is refused with the reason, and what they typed stays. They can put the name back and save the note.
 - A setup that has been replaced still takes timings, and the form warns whoever enters them.
 - A change that's recorded late moves no timing. The keeper can withdraw those that were entered meanwhile, and their authors can enter them again.
 - There is one benchmark, so a timing doesn't say which test was run.
