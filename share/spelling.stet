@@ -1,4 +1,4 @@
-// When two names for a machine or a build are the same name.
+// When two names for a person, a machine or a build are the same name.
 import unicode
 
 // Names have the same key if they differ only in case or in spacing. Dropping the spacing can bring

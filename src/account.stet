@@ -1,7 +1,9 @@
 // Joining, signing in, and a user's own account.
 import calls { Edit }
+import error
 import server/backend { Password, Session, Tx, User }
 import ../share/joining { anyone_may_join }
+import ../share/spelling
 import ./access
 import ./account_mail
 import ./state { database, State }
@@ -10,11 +12,32 @@ pub type UserName = state.UserName
 
 pub fn name_of(db: State, user_id: Str) -> Text { db.names.get(user_id) else "" }
 
+// Whether a new account may have this name. Disabled and invited accounts hold theirs too.
+pub fn is_free(db: State, name: Str) -> Bool {
+  key = spelling.key_of(name)
+  not key.is_empty() and db.names.count_by(it => it.name, key) == 0
+}
+
+// An account may keep or respell its name, even if an earlier release let another have it too.
+pub fn give_name(edit db: State, user_id: Str, name: UserName) {
+  key = spelling.key_of(name)
+  if key.is_empty() {
+    fail calls.invalid("Enter a name that shows.", field: "name")
+  }
+
+  is_own = db.names.get(user_id) is some(own) and spelling.key_of(own) == key
+  if not is_own and not is_free(db, name) {
+    fail calls.invalid("Someone else has that name.", field: "name")
+  }
+
+  db.names.put(user_id, name)
+}
+
 export query my_name(user: User, db: State) -> Text { name_of(db, user.id) }
 
 export mutation rename(edit db: State, edit tx: Tx, name: Edit<UserName>) -> UserName {
   new_name = name.over(db.names.get(tx.user_id) else panic("every account has a name"))
-  db.names.put(tx.user_id, new_name)
+  give_name(edit db, tx.user_id, new_name)
   new_name
 }
 
@@ -36,6 +59,7 @@ export mutation join(
   if not anyone_may_join { fail calls.forbidden("You need an invitation to join.") }
   account_mail.check_can_send()
   backend.sign_up_with_code(edit session, email, password, code, database, (draft, user) => {
+    if not is_free(draft.state, name) { fail error.bad_request("Choose another name.") }
     draft.state.names.insert(user.id, name)
   })
 }

@@ -22,8 +22,20 @@ pub fn add_first_keeper() {
     "ADMIN_PASSWORD",
     database,
     Role.keeper.rank(),
-    (draft, keeper) => { draft.state.names.insert(keeper.id, "Lab keeper") },
+    (draft, keeper) => {
+      draft.state.names.insert(keeper.id, free_keeper_name(draft.state))
+    },
   )
+}
+
+fn free_keeper_name(db: State) -> UserName {
+  var name: UserName = "Lab keeper", number = 1
+  while not account.is_free(db, name) {
+    number += 1
+    name = UserName("Lab keeper {number}")
+  }
+
+  name
 }
 
 pub data Person {
@@ -64,7 +76,7 @@ Invitation is backend.Change {
   fn save(self, keeper: Staff, edit db: State, edit tx: Tx) {
     member = password_reset.invite(edit tx, @email, members.as_staff(keeper), database)
     members.set_role(edit tx, member.id, @role.rank(), members.as_staff(keeper), database)
-    db.names.put(member.id, @name)
+    account.give_name(edit db, member.id, @name)
   }
 }
 

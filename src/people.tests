@@ -10,14 +10,21 @@ import ./roles { Role }
 // Returns someone whom the keeper has invited, and their account's id.
 pub fn invited(name: Str, role: Role = :developer) -> (TestClient, Text) {
   (keeper, since) = (signed_in("keeper"), checkpoint())
-  keeper.send(Server.people.invite(name, "{name}@example.com", role))
+  keeper.send(Server.people.invite(name, "{name.lower_ascii()}@example.com", role))
   anonymous().send(Server.reset.set_password(mailed_code(name, since), "a-password"))
   (signed_in(name), id_of(keeper, name))
 }
 
-fn id_of(keeper: TestClient, name: Str) -> Text {
+// Finds them by their address, so it doesn't matter what they're called now.
+pub fn id_of(keeper: TestClient, name: Str) -> Text {
   everyone = keeper.send(Server.people.list())
-  copy (everyone.first_where(it => it.email == "{name}@example.com") else panic("not listed")).id
+  found = everyone.first_where(it => it.email.equals_no_case_ascii("{name}@example.com"))
+  copy (found else panic("not listed")).id
+}
+
+// The names under People, in the order that they were added.
+pub fn listed(keeper: TestClient) -> List<Text> {
+  keeper.send(Server.people.list()).map(person => copy person.name)
 }
 
 test "a keeper invites someone as a keeper, demotes them, and disables them"

@@ -12,6 +12,13 @@ import ./roles { Role }
 pub type UserName = Text
   where not it.is_blank() and it.char_count() <= 100, "Enter a name of up to 100 characters."
 
+// Earlier releases let accounts share a name, so `rules` keeps one from being given twice.
+pub data NameIndexes { name: store.Index<Text> }
+
+pub NameIndexes is store.Indexes<Text, UserName> {
+  fn add_keys(edit self, _id: Text, name: UserName) { @name.add(spelling.key_of(name)) }
+}
+
 pub data Machine { name: Name, is_retired: Bool = false }
 
 // Earlier releases saved names that differ only in their spacing, and the store wouldn't open on
@@ -66,7 +73,7 @@ pub fn Timing.is_withdrawn(self) -> Bool { @withdrawn_by is not none }
 
 pub type State {
   // By user id. Others are shown these, and not email addresses.
-  pub names: store.Table<Text, UserName> = store.Table(),
+  pub names: store.Table<Text, UserName, store.InMemory, NameIndexes> = store.Table(),
   pub machines: store.Table<MachineId, Machine, store.InMemory, MachineIndexes> = store.Table(),
   pub setups: store.Table<SetupId, Setup, store.InMemory, SetupIndexes> = store.Table(),
   pub builds: store.Table<BuildId, Build, store.InMemory, BuildIndexes> = store.Table(),
@@ -126,6 +133,14 @@ pub State is saved_state.Stored {
     only_own_name = names.all_changes(before.names, (id, _, _) => id == tx.user_id)
     kept_names = tx.keeps_rule("only a keeper sets someone else's name", is_keeper or only_own_name)
     proved require kept_names
+
+    people_differ = names.all_new_values(
+      before.names,
+      name => spelling.key_of(name),
+      key => not key.is_empty() and names.count_by(it => it.name, key) <= 1,
+    )
+    kept_people = tx.keeps_rule("a person is given a name that shows and is free", people_differ)
+    proved require kept_people
 
     same_machines = machines.all_changes(before.machines, (_, _, _) => false)
     kept_machines = tx.keeps_rule("only a keeper changes a machine", is_keeper or same_machines)

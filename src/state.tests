@@ -60,6 +60,16 @@ test "only a keeper sets someone else's name" {
   expect not is_allowed("bo", db => db.names.put("ann", "Ann"))
 }
 
+test "a person is given a name that shows and is free" {
+  var before = sample_state()
+  for id in ["ann", "amy"] { before.names.put(id, "Ann") }
+  before.names.put("bo", "Bo")
+  (id, name) = (each("bo", "cy"), each(UserName("Ann"), UserName(" a NN"), UserName("\u{ad}")))
+  expect broken_rule_from(before, "kim", db => db.names.put(id, name))
+    == "a person is given a name that shows and is free"
+  expect broken_rule_from(before, "amy", db => db.names.put("amy", each("ANN", "Amy"))) is none
+}
+
 test "only a keeper changes a machine" {
   id = each(osprey, MachineId(2))
   expect is_allowed("kim", db => db.machines.put(id, Machine { name: "heron" }))
