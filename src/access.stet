@@ -61,10 +61,22 @@ pub fn timing(db: State, user: User, id: TimingId) -> Timing {
   db.timings_for(user).get(id) else fail calls.not_found("There's no such timing.")
 }
 
-pub fn timing_to_change(db: State, user: User, tx: Tx, id: TimingId) -> Timing {
+// Whether they may withdraw it if it counts, or restore it if it doesn't.
+pub fn may_change_timing(user_id: Str, rank: Int, saved: Timing) -> Bool {
+  may_change(user_id, rank, saved.author_id)
+    and (saved.withdrawn_by is none
+      or saved.withdrawn_by == user_id
+      or roles.with_rank(rank) is :keeper)
+}
+
+pub fn timing_to_change(db: State, user: User, tx: Tx, id: TimingId, is_withdrawn: Bool) -> Timing {
   saved = timing(db, user, id)
   if not may_change(tx.user_id, tx.role, saved.author_id) {
     fail calls.forbidden("Only a keeper, or whoever recorded it, can withdraw or restore a timing.")
+  }
+
+  if not is_withdrawn and not may_change_timing(tx.user_id, tx.role, saved) {
+    fail calls.forbidden("Someone else withdrew this timing, so only a keeper can restore it.")
   }
 
   saved

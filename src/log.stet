@@ -102,6 +102,6 @@ fn entry_for(db: State, user: User, id: TimingId) -> Entry {
     recorded_at: timing.recorded_at,
     standing: standing_of(timing),
     withdrawn_by: timing.withdrawn_by.map(person_id => account.name_of(db, person_id)),
-    may_change: access.may_change(user.id, user.role, timing.author_id),
+    may_change: access.may_change_timing(user.id, user.role, timing),
   }
 }

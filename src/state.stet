@@ -246,6 +246,19 @@ pub State is saved_state.Stored {
     kept_withdrawals = tx.keeps_rule("a timing is withdrawn in the caller's name", by_caller)
     proved require kept_withdrawals
 
+    // An author who could put a withdrawal in their own name could then restore it.
+    withdrawals_stand = timings.all_changes(before.timings, (_, old_timing, new_timing) => {
+      earlier = old_timing else return true
+      withdrawer = earlier.withdrawn_by else return true
+      new_timing?.withdrawn_by is none and (is_keeper or withdrawer == earlier.author_id)
+    })
+
+    kept_standing = tx.keeps_rule(
+      "a withdrawal isn't replaced, and only a keeper undoes one that isn't the author's",
+      withdrawals_stand,
+    )
+    proved require kept_standing
+
     timings_stay = timings.all_changes(before.timings, (_, old_timing, new_timing) => {
       earlier = old_timing else return true
       new_timing is some(saved) and saved == Timing { ..earlier, withdrawn_by: saved.withdrawn_by }

@@ -157,6 +157,19 @@ test "a timing is withdrawn in the caller's name" {
   expect broken_rule("ann", db => db.add_timing(blamed)) == rule
 }
 
+test "a withdrawal isn't replaced, and only a keeper undoes one that isn't the author's" {
+  rule = "a withdrawal isn't replaced, and only a keeper undoes one that isn't the author's"
+  (withdrawer, person) = (each("ann", "kim"), each("ann", "kim"))
+  var before = sample_state()
+  before.put_timing(TimingId(1), Timing { ..anns_timing, withdrawn_by: withdrawer })
+  restored = broken_rule_from(before, person, db => db.put_timing(TimingId(1), anns_timing))
+  expect if (withdrawer, person) == ("kim", "ann") { restored == rule } else { restored is none }
+
+  taken_over = Timing { ..anns_timing, withdrawn_by: person }
+  replaced = broken_rule_from(before, person, db => db.put_timing(TimingId(1), taken_over))
+  expect if withdrawer == person { replaced is none } else { replaced == rule }
+}
+
 test "a retired machine gets no new setup" {
   retired = Machine { name: "osprey", is_retired: true }
   expect is_allowed("kim", db => db.machines.put(osprey, retired))

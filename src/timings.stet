@@ -68,16 +68,26 @@ export mutation set_withdrawn(
   id: TimingId,
   is_withdrawn: Bool,
 ) {
+  spec is_keeper = old tx.role >= Role.keeper.rank()
   claim succeeds
     == ((old db).timing(id) is some(saved)
-      and (saved.author_id == old tx.user_id or old tx.role >= Role.keeper.rank()))
+      and (is_keeper or saved.author_id == old tx.user_id)
+      and (is_keeper
+        or is_withdrawn
+        or saved.withdrawn_by is none
+        or saved.withdrawn_by == saved.author_id))
   claim if succeeds {
     db.timing(id) is some(saved) and (saved.withdrawn_by is not none) == is_withdrawn
   }
 
+  // Withdrawing it again changes nothing.
+  claim if is_withdrawn and (old db).timing(id)?.withdrawn_by is not none {
+    db.timing(id) == (old db).timing(id)
+  }
+
   claim every other: TimingId { other == id or db.timing(other) == (old db).timing(other) }
 
-  var timing = access.timing_to_change(db, user, tx, id)
+  var timing = access.timing_to_change(db, user, tx, id, is_withdrawn)
   if timing.is_withdrawn() == is_withdrawn { return }
   timing.withdrawn_by = if is_withdrawn { tx.user_id } else { none }
   db.put_timing(id, timing)

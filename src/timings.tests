@@ -1,11 +1,12 @@
 import random
 import tasks
 import test_tabs { css }
-import server/scenarios { anonymous, kill, start, wait }
+import server/scenarios { TestClient, anonymous, kill, start, wait }
 import ../share/values { MachineId }
 import ./account { joined, signed_in }
 import ./lab { Seed, add_machine, latest_setup, logged, measure, replace_setup }
 import ./main { play, play_without_page }
+import ./people { invited }
 
 with scenarios
 
@@ -82,12 +83,85 @@ test "only its author or a keeper withdraws or restores a timing" {
     ann.send(Server.timings.set_withdrawn(id, true))
     expect logged(bo)[0].withdrawn_by == "Lab keeper"
     expect bo.send(Server.timings.set_withdrawn(id, false)) fails e and e.kind is :forbidden
+    expect ann.send(Server.timings.set_withdrawn(id, false)) fails e and e.kind is :forbidden
+    keeper.send(Server.timings.set_withdrawn(id, false))
+    expect logged(bo)[0].standing is :counted
+
+    // This time the keeper's screen is behind.
+    ann.send(Server.timings.set_withdrawn(id, true))
+    keeper.send(Server.timings.set_withdrawn(id, true))
+    expect logged(bo)[0].withdrawn_by == "ann" and not logged(bo)[0].may_change
+    expect bo.send(Server.timings.set_withdrawn(id, false)) fails e and e.kind is :forbidden
     ann.send(Server.timings.set_withdrawn(id, false))
     expect logged(bo)[0].standing is :counted
   })
 }
 
+test "a keeper who has been made a developer still restores their own withdrawal of their own" {
+  play(() => {
+    (keeper, (kim, kim_id)) = (signed_in("keeper"), invited("Kim", :keeper))
+    measure(kim, add_machine(keeper, "osprey"), "v1", "10")
+    kim.send(Server.timings.set_withdrawn(TimingId(1), true))
+    keeper.send(Server.people.set_role(kim_id, :developer))
+    kim.send(Server.timings.set_withdrawn(TimingId(1), false))
+    expect logged(kim)[0].standing is :counted
+  })
+}
+
+test "when an author and a keeper withdraw at once, the author restores only her own" {
+  play_without_page(() => {
+    (keeper, ann) = (signed_in("keeper"), joined("ann"))
+    measure(ann, add_machine(keeper, "osprey"), "v1", "10")
+    (people, order) = ([copy keeper, copy ann], each([0, 1], [1, 0]))
+    simulate(only: [], () => {
+      _ = tasks.map(order, i => people[i].send(Server.timings.set_withdrawn(TimingId(1), true)))
+    })
+
+    is_hers = logged(ann)[0].withdrawn_by == "ann"
+    restoring = ann.post_call(Server.timings.set_withdrawn(TimingId(1), false))
+    expect restoring.status() == (if is_hers { 200 } else { 403 })
+  })
+}
+
 // ## Through the page
+
+test "a keeper's withdrawal stands until a keeper restores it" with test_tabs {
+  play(() => {
+    (keeper, ann, (kim, kim_id)) = (signed_in("keeper"), joined("Ann"), invited("Kim", :keeper))
+    setup = add_machine(keeper, "osprey")
+    measure(ann, setup, "v1", "10")
+    measure(ann, setup, "v2", "9 13")
+    (id, restore) = (TimingId(3), "Restore 13 µs of v2")
+    expect verdict(ann) == "v2 takes 10.0% more time than v1"
+    kim.send(Server.timings.set_withdrawn(id, true))
+    expect verdict(ann) == "v2 takes 10.0% less time than v1"
+
+    refusal = "Someone else withdrew this timing, so only a keeper can restore it."
+    expect ann.send(Server.timings.set_withdrawn(id, false)) fails e and e.message == refusal
+    ann.send(Server.timings.set_withdrawn(id, true))
+    expect ann.send(Server.timings.set_withdrawn(id, false)) fails e and e.message == refusal
+    if each(false, true) {
+      keeper.send(Server.people.set_disabled(kim_id, true))
+    } else {
+      keeper.send(Server.people.set_role(kim_id, :developer))
+      expect kim.send(Server.timings.set_withdrawn(id, false)) fails e and e.kind is :forbidden
+    }
+
+    expect ann.send(Server.timings.set_withdrawn(id, false)) fails e and e.message == refusal
+    tab = ann.open_tab("/log")
+    expect tab.is_visible("Withdrawn by Kim") and not tab.is_visible(restore)
+
+    keeper.open_tab("/log", browser: "office").click(restore)
+    expect verdict(ann) == "v2 takes 10.0% more time than v1"
+    wait(5s)
+    tab.click("Withdraw 13 µs of v2")
+    expect tab.is_visible("Withdrawn by Ann")
+    tab.click(restore)
+    expect logged(ann).all(entry => entry.standing is :counted)
+  })
+}
+
+fn verdict(reader: TestClient) -> Text { reader.open_tab("/").texts(css(".verdict")).join("") }
 
 test "a form keeps its setup if the keeper starts a new one meanwhile" with test_tabs {
   play(() => {
