@@ -52,6 +52,13 @@ pub fn build_to_edit(db: State, user: User, tx: Tx, id: BuildId) -> Build {
   saved
 }
 
+pub fn may_rename(db: State, user: User, user_id: Str, rank: Int, id: BuildId) -> Bool {
+  author_id = build(db, user, id).author_id
+  roles.with_rank(rank) is :keeper
+    or (user_id == author_id
+      and not state.is_measured_by_others(db.timings_for(user), id, author_id))
+}
+
 // ## Timings
 
 // A copy of every timing may not fit in a request's memory, so they're read one at a time.

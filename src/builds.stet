@@ -41,6 +41,11 @@ export query list(user: User, db: State) -> List<ShownBuild> {
 
 export query one(user: User, db: State, id: BuildId) -> ShownBuild { shown(db, user, id) }
 
+// This is apart from ShownBuild, since most screens fetch every build.
+export query may_rename(user: User, db: State, id: BuildId) -> Bool {
+  access.may_rename(db, user, user.id, user.role, id)
+}
+
 export mutation add(_user: User, edit db: State, edit tx: Tx, details: Details) -> BuildId {
   insert(edit db, tx, details)
 }
@@ -76,7 +81,14 @@ export mutation update(
 ) -> Details {
   saved = access.build_to_edit(db, user, tx, id)
   Details { name, note } = details.over(Details { name: saved.name, note: saved.note })
-  check_name(db, id, name)
+  if name != saved.name {
+    if not access.may_rename(db, user, tx.user_id, tx.role, id) {
+      fail calls.forbidden("Someone else has measured this build, so only a keeper can rename it.")
+    }
+
+    check_name(db, id, name)
+  }
+
   db.builds.put(id, Build { ..saved, name, note })
   Details { name, note }
 }

@@ -3,10 +3,12 @@ import tasks
 import test_tabs { css }
 import server/saved_state
 import server/scenarios { TestClient }
+import ../share/values { TimingId }
 import ./account { joined, signed_in }
-import ./lab { Seed, add_build, add_machine, measure }
+import ./lab { Seed, add_build, add_machine, logged, measure }
 import ./main { play, play_without_page }
 import ./state { empty_state }
+import ./timings
 
 with scenarios
 
@@ -89,6 +91,101 @@ test "only its author or a keeper edits a build" with test_tabs {
     expect bo.send(renaming(id, "v1", "v2")) fails e and e.kind is :forbidden
     expect signed_in("keeper").send(renaming(id, "v1", "v2")).name == "v2"
   })
+}
+
+const fixed_name = "Someone else has measured this build, so only a keeper can rename it."
+
+test "once someone else has measured a build, its author edits only its note" {
+  play(() => {
+    (keeper, ann, bob) = (signed_in("keeper"), joined("Ann"), joined("Bob"))
+    (setup, id) = (add_machine(keeper, "osprey"), BuildId(1))
+    measure(ann, setup, "v1x", "10 10 10")
+    measure(bob, setup, "another", "10")
+    expect ann.send(renaming(id, "v1x", "v1")).name == "v1"
+    measure(each(copy bob, copy keeper), setup, "v1", "10")
+    for is_withdrawn in [false, true] {
+      keeper.send(Server.timings.set_withdrawn(TimingId(5), is_withdrawn))
+      for name in ["v0", "V1", "v1 "] {
+        expect ann.send(renaming(id, "v1", Name(name))) fails e and e.message == fixed_name
+      }
+    }
+
+    expect keeper.send(renaming(id, "v1", "v0")).name == "v0"
+    noted = Details { name: "v0", note: "Faster" }
+    _ = ann.send(Server.builds.update(id, Edit.of(Details { ..noted, note: "" }, noted)))
+    expect details_of(ann, id) == noted
+  })
+}
+
+test "a rename at the same time as a colleague's timing never takes that timing with it" {
+  play_without_page(() => {
+    (ann, bob) = (joined("Ann"), joined("Bob"))
+    (setup, id) = (add_machine(signed_in("keeper"), "osprey"), add_build(ann, "v1"))
+    order = each([0, 1], [1, 0])
+    _ = simulate(only: [], () => tasks.map(order, i => match i {
+      0 => ann.post_call(renaming(id, "v1", "v2"))
+      else => bob.post_call(Server.timings.record(setup.id, "v1", "10", ""))
+    }))
+
+    expect logged(bob).map(entry => entry.build) == ["v1"]
+  })
+}
+
+test "the dialog says why a name is fixed, and still saves a note" with test_tabs {
+  play(() => {
+    (keeper, ann) = (signed_in("keeper"), joined("Ann"))
+    id = add_build(ann, "v1")
+    measure(joined("Bob"), add_machine(keeper, "osprey"), "v1", "10")
+    is_author = each(true, false)
+    tab = (if is_author { ann } else { keeper }).open_tab("/builds/{id}")
+    tab.click("Edit")
+    expect tab.screen().contains("The name is fixed as v1, since someone else") == is_author
+    expect tab.count(css("input[readonly]")) == Int(is_author)
+    tab.type("What changed", "Faster")
+    tab.click("Save")
+    expect details_of(ann, id) == Details { name: "v1", note: "Faster" }
+  })
+}
+
+test "a fixed name that a field would tidy doesn't keep a note from being saved" with test_tabs {
+  play(() => {
+    (ann, name) = (joined("Ann"), each(" v1 ", "v\n1", "v\r\n1"))
+    id = add_build(ann, name)
+    measure(joined("Bob"), add_machine(signed_in("keeper"), "osprey"), "v1", "10")
+    tab = ann.open_tab("/builds/{id}")
+    tab.click("Edit")
+    expect tab.count(css("input[readonly]")) == 1
+    tab.type("What changed", "Faster")
+    tab.click("Save")
+    expect details_of(ann, id) == Details { name: Name(name), note: "Faster" }
+  })
+}
+
+test "if a colleague's timing comes while the dialog is open, what was typed stays" with test_tabs {
+  play(() => {
+    (ann, bob) = (joined("Ann"), joined("Bob"))
+    (setup, id) = (add_machine(signed_in("keeper"), "osprey"), add_build(ann, "v2"))
+    tab = ann.open_tab("/builds/{id}")
+    tab.click("Edit")
+    tab.type("Name", "v3")
+    tab.type("What changed", "Faster")
+    measure(bob, setup, "v2", "12")
+    scenarios.wait(each(0s, 5s))  // The page may or may not have heard by the time she saves.
+    tab.click("Save")
+    scenarios.wait(5s)
+    expect tab.is_visible(fixed_name)
+    expect details_of(ann, id) == Details { name: "v2", note: "" }
+    expect tab.value("Name") == "v3" and tab.value("What changed") == "Faster"
+
+    tab.type("Name", "v2")
+    tab.click("Save")
+    expect details_of(ann, id) == Details { name: "v2", note: "Faster" }
+  })
+}
+
+fn details_of(reader: TestClient, id: BuildId) -> Details {
+  build = reader.send(Server.builds.one(id))
+  Details { name: build.name, note: build.note }
 }
 
 fn renaming(id: BuildId, was: Name, now: Name) -> calls.ExportCall<Details> {

@@ -71,6 +71,14 @@ pub data Timing {
 
 pub fn Timing.is_withdrawn(self) -> Bool { @withdrawn_by is not none }
 
+pub data TimingIndexes { build: store.Index<BuildId> }
+
+pub TimingIndexes is store.Indexes<TimingId, Timing> {
+  fn add_keys(edit self, _id: TimingId, timing: Timing) { @build.add(timing.build_id) }
+}
+
+pub type Timings = store.Table<TimingId, Timing, store.InMemory, TimingIndexes>
+
 pub type State {
   // By user id. Others are shown these, and not email addresses.
   pub names: store.Table<Text, UserName, store.InMemory, NameIndexes> = store.Table(),
@@ -79,16 +87,31 @@ pub type State {
   pub builds: store.Table<BuildId, Build, store.InMemory, BuildIndexes> = store.Table(),
 
   // These are the firm's secret, so other modules can only read them through `timings_for`.
-  timings: store.Table<TimingId, Timing> = store.Table(),
+  timings: Timings = store.Table(),
 }
 
 pub State is store.Tables
 
 // Only signing in makes a User, so an export that's open to visitors can't show them a timing.
-pub fn State.timings_for(self, _user: User) -> read store.Table<TimingId, Timing> {
+pub fn State.timings_for(self, _user: User) -> read Timings {
   from self
 
   @timings
+}
+
+// Withdrawn timings count here too.
+pub fn is_measured_by_others(timings: Timings, build_id: BuildId, author_id: Str) -> Bool {
+  claim result == (any id: TimingId {
+    timings.row(id) is some(timing)
+      and timing.build_id == build_id
+      and timing.author_id != author_id
+  })
+
+  for row in timings.all_with_key(it => it.build, build_id) {
+    if row.read(timing => timing.author_id != author_id) { return true }
+  }
+
+  false
 }
 
 // These are for claims, which never run, and so can't show anyone a timing.
@@ -200,6 +223,17 @@ pub State is saved_state.Stored {
       own_builds,
     )
     proved require kept_builds
+
+    measured_names_stay = builds.all_changes(before.builds, (id, old_build, new_build) => {
+      earlier = old_build else return true
+      is_keeper
+        or new_build?.name == earlier.name
+        or not is_measured_by_others(before.timings, id, earlier.author_id)
+    })
+
+    kept_measured =
+      tx.keeps_rule("only a keeper renames a build that others have measured", measured_names_stay)
+    proved require kept_measured
 
     builds_differ = builds.all_new_values(
       before.builds,

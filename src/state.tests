@@ -108,6 +108,20 @@ test "a build is in its author's name, and only they or a keeper edit it" {
   expect not is_allowed("bo", db => db.builds.put(v1, build_by(each("ann", "bo"), "v9")))
 }
 
+test "only a keeper renames a build that others have measured" {
+  var before = sample_state()
+  (author_id, withdrawn_by) = (each("al", "bo"), each(none, some(Text("kim"))))
+  before.add_timing(Timing { ..anns_timing, author_id, withdrawn_by })
+  renamed = build_by("ann", each("v0", "V1", "v 1"))
+  expect broken_rule_from(before, "ann", db => db.builds.put(v1, renamed))
+    == "only a keeper renames a build that others have measured"
+  expect broken_rule_from(before, "kim", db => db.builds.put(v1, renamed)) is none
+
+  noted = Build { ..build_by("ann", "v1"), note: "Faster" }
+  expect broken_rule_from(before, "ann", db => db.builds.put(v1, noted)) is none
+  expect broken_rule_from(before, "ann", db => db.builds.put(v2, build_by("ann", "v3"))) is none
+}
+
 test "a timing is in its author's name, and only they or a keeper withdraw it" {
   expect is_allowed("ann", db => db.add_timing(anns_timing))
   expect not is_allowed(each("bo", "kim"), db => db.add_timing(anns_timing))

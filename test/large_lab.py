@@ -72,6 +72,7 @@ def check_every_read(keeper):
     assert len(keeper.send("builds/list")) == 3
     assert len(keeper.send("machines/list")) == 1
     assert keeper.send("builds/one", id=1)["name"] == "v0"
+    assert keeper.send("builds/may_rename", id=1)
     assert keeper.send("machines/one", id=1)["name"] == "osprey"
 
 

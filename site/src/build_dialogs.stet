@@ -23,8 +23,11 @@ pub view AddBuildDialog(on.close) {
   </FormDialog>
 }
 
-pub view EditBuildDialog(build: ShownBuild, on.close) {
+pub view EditBuildDialog(build: ShownBuild, is_name_fixed: Bool, on.close) {
   var draft = Draft.of(Details { name: build.name, note: build.note })
+
+  // A name that was typed before it became fixed stays open, so that it can be put back.
+  live is_locked = is_name_fixed and @draft.name.text() == build.name
 
   <FormDialog title="Edit this build" on.close={on.close()}>
     <form
@@ -35,17 +38,23 @@ pub view EditBuildDialog(build: ShownBuild, on.close) {
         on.close()
       }
     >
-      <BuildFields details={edit @draft}/>
+      if is_name_fixed {
+        <p class="muted note" role="status">
+          "The name is fixed as {build.name}, since someone else has recorded timings for this build. A keeper can change it."
+        </p>
+      }
+      <BuildFields details={edit @draft} is_name_locked={@is_locked}/>
       <DialogButtons accept="Save" on.cancel={on.close()}/>
     </form>
   </FormDialog>
 }
 
-view BuildFields(edit details: Draft<Details>) {
+view BuildFields(edit details: Draft<Details>, is_name_locked: Bool = false) {
   <Field
     label="Name"
     value={edit @details.name}
     required
+    readonly={is_name_locked}
     autocomplete="off"
     placeholder="A version or a commit"
   />

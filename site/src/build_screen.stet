@@ -7,6 +7,9 @@ import ./layout { Shell }
 
 view BuildScreen(id: BuildId) at "/builds/{id}" in Shell {
   live build = await Server.builds.one(id)
+
+  // Only the dialog needs this, so it isn't awaited.
+  live may_rename = Server.builds.may_rename(id)
   var is_editing = false
 
   <title>{@build.name}</title>
@@ -23,6 +26,10 @@ view BuildScreen(id: BuildId) at "/builds/{id}" in Shell {
   </header>
   if not @build.note.is_blank() { <p class="note">{@build.note}</p> }
   if @is_editing {
-    <EditBuildDialog build={@build} on.close={@is_editing = false}/>
+    <EditBuildDialog
+      build={@build}
+      is_name_fixed={@may_rename == false}
+      on.close={@is_editing = false}
+    />
   }
 }
