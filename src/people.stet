@@ -77,29 +77,44 @@ Invitation is backend.Change {
     member = password_reset.invite(edit tx, @email, members.as_staff(keeper), database)
     members.set_role(edit tx, member.id, @role.rank(), members.as_staff(keeper), database)
     account.give_name(edit db, member.id, @name)
+    db.senders.put(member.id, tx.user_id)
   }
 }
 
-// Removes someone who hasn't accepted, which ends their link and frees their address.
 export mutation withdraw(keeper: Staff, edit db: State, edit tx: Tx, id: Text) {
-  members.withdraw_invitation(edit tx, id, members.as_staff(keeper), database)
-  db.names.remove(id)
+  remove_invitee(keeper, edit db, edit tx, id)
 }
 
-export mutation set_role(keeper: Staff, edit _db: State, edit tx: Tx, id: Text, role: Role) {
+// Removes someone who hasn't accepted, which ends their link and frees their address and name.
+fn remove_invitee(keeper: Staff, edit db: State, edit tx: Tx, id: Str) {
+  members.withdraw_invitation(edit tx, id, members.as_staff(keeper), database)
+  db.names.remove(id)
+  db.senders.remove(id)
+}
+
+// Otherwise a keeper who's leaving could come back as one, under another address.
+fn withdraw_all_sent_by(keeper: Staff, edit db: State, edit tx: Tx, sender_id: Str) {
+  for id in db.senders.all_with_key(it => it.sender, sender_id).keys() {
+    if tx.members.get(id)?.invited == true { remove_invitee(keeper, edit db, edit tx, id) }
+  }
+}
+
+export mutation set_role(keeper: Staff, edit db: State, edit tx: Tx, id: Text, role: Role) {
   members.set_role(edit tx, id, role.rank(), members.as_staff(keeper), database)
+  if role is not :keeper { withdraw_all_sent_by(keeper, edit db, edit tx, id) }
 }
 
 // For someone who has left. They're signed out and can't sign in, and their rows stay.
 export mutation set_disabled(
   keeper: Staff,
-  edit _db: State,
+  edit db: State,
   edit tx: Tx,
   id: Text,
   is_disabled: Bool,
 ) {
   if is_disabled {
     members.disable(edit tx, id, members.as_staff(keeper), database)
+    withdraw_all_sent_by(keeper, edit db, edit tx, id)
   } else {
     members.enable(edit tx, id, members.as_staff(keeper), database)
   }

@@ -19,6 +19,12 @@ pub NameIndexes is store.Indexes<Text, UserName> {
   fn add_keys(edit self, _id: Text, name: UserName) { @name.add(spelling.key_of(name)) }
 }
 
+pub data SenderIndexes { sender: store.Index<Text> }
+
+pub SenderIndexes is store.Indexes<Text, Text> {
+  fn add_keys(edit self, _invitee_id: Text, sender_id: Text) { @sender.add(sender_id) }
+}
+
 pub data Machine { name: Name, is_retired: Bool = false }
 
 // Earlier releases saved names that differ only in their spacing, and the store wouldn't open on
@@ -82,6 +88,10 @@ pub type Timings = store.Table<TimingId, Timing, store.InMemory, TimingIndexes>
 pub type State {
   // By user id. Others are shown these, and not email addresses.
   pub names: store.Table<Text, UserName, store.InMemory, NameIndexes> = store.Table(),
+
+  // By user id, the keeper who last invited them, whether or not they've accepted. Earlier releases
+  // didn't save this.
+  pub senders: store.Table<Text, Text, store.InMemory, SenderIndexes> = store.Table(),
   pub machines: store.Table<MachineId, Machine, store.InMemory, MachineIndexes> = store.Table(),
   pub setups: store.Table<SetupId, Setup, store.InMemory, SetupIndexes> = store.Table(),
   pub builds: store.Table<BuildId, Build, store.InMemory, BuildIndexes> = store.Table(),
@@ -150,7 +160,7 @@ pub State is saved_state.Stored {
 
   // These are tested after every change, and proved for every mutation.
   fn rules(before: State, after: State, edit tx: Tx) {
-    State { names, machines, setups, builds, timings } = after
+    State { names, senders, machines, setups, builds, timings } = after
     is_keeper = tx.role >= Role.keeper.rank()
 
     only_own_name = names.all_changes(before.names, (id, _, _) => id == tx.user_id)
@@ -164,6 +174,14 @@ pub State is saved_state.Stored {
     )
     kept_people = tx.keeps_rule("a person is given a name that shows and is free", people_differ)
     proved require kept_people
+
+    own_invitations = senders.all_changes(before.senders, (_, _, sender_id) => {
+      is_keeper and (sender_id is none or sender_id == tx.user_id)
+    })
+
+    kept_senders =
+      tx.keeps_rule("an invitation is in the name of the keeper who sent it", own_invitations)
+    proved require kept_senders
 
     same_machines = machines.all_changes(before.machines, (_, _, _) => false)
     kept_machines = tx.keeps_rule("only a keeper changes a machine", is_keeper or same_machines)

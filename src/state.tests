@@ -70,6 +70,14 @@ test "a person is given a name that shows and is free" {
   expect broken_rule_from(before, "amy", db => db.names.put("amy", each("ANN", "Amy"))) is none
 }
 
+test "an invitation is in the name of the keeper who sent it" {
+  expect is_allowed("kim", db => db.senders.put("cy", "kim"))
+  expect not is_allowed(each("ann", "kim"), db => db.senders.put("cy", "ann"))
+  var before = sample_state()
+  before.senders.put("cy", "ann")
+  expect broken_rule_from(before, "ann", db => db.senders.remove("cy")) is not none
+}
+
 test "only a keeper changes a machine" {
   id = each(osprey, MachineId(2))
   expect is_allowed("kim", db => db.machines.put(id, Machine { name: "heron" }))
