@@ -10,6 +10,8 @@ import server/compression
 import server/config
 import server/earlier_pages
 import server/http
+import server/members
+import server/password_reset
 import server/saved_state
 import ./people
 import ./routes
@@ -20,6 +22,11 @@ import ./timings
 // timings.stet.
 claim never uses state.State.add_timing except [timings.record]
 claim never uses state.State.put_timing except [timings.set_withdrawn]
+
+// Nor is there another way to disable or invite someone, past the claims in people.stet.
+claim never uses members.disable except [people.set_disabled]
+claim never uses members.set_role except [people.set_role, people.Invitation.save]
+claim never uses password_reset.invite except [people.Invitation.save]
 
 fn main() {
   system.private_file_modes()  // so that this machine's other users can't read what it saves

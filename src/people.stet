@@ -74,6 +74,10 @@ data Invitation { name: UserName, email: Text, role: Role }
 
 Invitation is backend.Change {
   fn save(self, keeper: Staff, edit db: State, edit tx: Tx) {
+    claim if succeeds {
+      any password_reset.invite returned invitee { db.senders.row(invitee.id) == tx.user_id }
+    }
+
     member = password_reset.invite(edit tx, @email, members.as_staff(keeper), database)
     members.set_role(edit tx, member.id, @role.rank(), members.as_staff(keeper), database)
     account.give_name(edit db, member.id, @name)
@@ -87,6 +91,8 @@ export mutation withdraw(keeper: Staff, edit db: State, edit tx: Tx, id: Text) {
 
 // Removes someone who hasn't accepted, which ends their link and frees their address and name.
 fn remove_invitee(keeper: Staff, edit db: State, edit tx: Tx, id: Str) {
+  claim if succeeds { members.withdraw_invitation(id: id) returned _ }
+
   members.withdraw_invitation(edit tx, id, members.as_staff(keeper), database)
   db.names.remove(id)
   db.senders.remove(id)
@@ -94,12 +100,33 @@ fn remove_invitee(keeper: Staff, edit db: State, edit tx: Tx, id: Str) {
 
 // Otherwise a keeper who's leaving could come back as one, under another address.
 fn withdraw_all_sent_by(keeper: Staff, edit db: State, edit tx: Tx, sender_id: Str) {
-  for id in db.senders.all_with_key(it => it.sender, sender_id).keys() {
-    if tx.members.get(id)?.invited == true { remove_invitee(keeper, edit db, edit tx, id) }
+  claim if succeeds {
+    every id: Text {
+      if (old db).senders.row(id) == sender_id {
+        remove_invitee(id: id) returned _ or is_invited(id: id) returned false
+      }
+    }
+  }
+
+  // Nobody else's invitation is withdrawn.
+  claim before remove_invitee(_, _, _, id) { (old db).senders.row(id) == sender_id }
+
+  ids = db.senders.all_with_key(it => it.sender, sender_id).keys()
+  for at, id in ids {
+    invariant every done in ids[..at] {
+      remove_invitee(id: done) returned _ or is_invited(id: done) returned false
+    }
+
+    if is_invited(tx, id) { remove_invitee(keeper, edit db, edit tx, id) }
   }
 }
 
+fn is_invited(tx: Tx, id: Str) -> Bool { tx.members.get(id)?.invited == true }
+
 export mutation set_role(keeper: Staff, edit db: State, edit tx: Tx, id: Text, role: Role) {
+  claim if succeeds and role is :developer { withdraw_all_sent_by(sender_id: id) returned _ }
+  claim if role is :keeper { withdraw_all_sent_by never called }
+
   members.set_role(edit tx, id, role.rank(), members.as_staff(keeper), database)
   if role is not :keeper { withdraw_all_sent_by(keeper, edit db, edit tx, id) }
 }
@@ -112,6 +139,9 @@ export mutation set_disabled(
   id: Text,
   is_disabled: Bool,
 ) {
+  claim if succeeds and is_disabled { withdraw_all_sent_by(sender_id: id) returned _ }
+  claim if not is_disabled { withdraw_all_sent_by never called }
+
   if is_disabled {
     members.disable(edit tx, id, members.as_staff(keeper), database)
     withdraw_all_sent_by(keeper, edit db, edit tx, id)
