@@ -5,6 +5,15 @@ import ./account { joined }  // so that stet eval has it
 // Starts the server and runs a scene.
 pub fn play(scene: fn()) { scenarios.run(main, settings: scene_settings(), scene) }
 
+// Starts it on a store that an earlier scene saved. Every scene sends the same idempotency keys, so
+// this waits for the saved ones to expire.
+pub fn play_on(saved: [u8], scene: fn()) {
+  scenarios.run(main, settings: scene_settings(), files: [("data/state.1", saved)], () => {
+    scenarios.wait(2 * scenarios.day)
+    scene()
+  })
+}
+
 // Put any settings that the server needs here, as in "LIMIT=5".
 fn scene_settings() -> List<Text> {
   [

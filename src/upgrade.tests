@@ -1,0 +1,68 @@
+// test/old_lab/state.1 was saved in a scene, by the last release that let people share a name. It
+// has the keepers Lab keeper and Kim, and the developers Bob and two Anns, whose mailboxes are ann
+// and amy. The first Ann added v1 and measured 10. Bob measured 13, which Kim withdrew. Kim has
+// invited Cy.
+import calls { Edit }
+import server/scenarios
+import ../share/values { BuildId, MachineId, TimingId }
+import ./account { signed_in }
+import ./builds { Details }
+import ./invitations { accept }
+import ./lab { latest_setup, logged, measure }
+import ./main { play_on }
+import ./names { rename }
+import ./people { id_of, listed }
+import ./timings
+
+with scenarios
+
+const old_lab: [u8] = embed "../test/old_lab/state.1"
+const cys_code = "b2b6129e1692c8463af0a1210f94e3dn"
+
+test "two people who shared a name keep it, until one gives it up" {
+  play_on(old_lab, () => {
+    (keeper, ann, amy) = (signed_in("keeper"), signed_in("ann"), signed_in("amy"))
+    expect listed(keeper) == ["Lab keeper", "Kim", "Ann", "Ann", "Bob", "Cy"]
+    for person in [ann, amy] {
+      rename(person, "Ann")
+      measure(person, latest_setup(keeper, MachineId(1)), "v1", "11")
+    }
+
+    expect logged(keeper).map(entry => entry.author) == ["Ann", "Ann", "Bob", "Ann"]
+    expect rename(signed_in("bob"), "Ann") fails e and e.kind is :invalid
+    for name in ["ANN", "Amy"] { rename(amy, name) }
+    expect rename(amy, "Ann") fails e and e.kind is :invalid
+  })
+}
+
+test "an earlier withdrawal stands, and an earlier timing fixes its build's name" {
+  play_on(old_lab, () => {
+    bob = signed_in("bob")
+    expect logged(bob)[0].withdrawn_by == "Kim" and not logged(bob)[0].may_change
+    expect bob.send(Server.timings.set_withdrawn(TimingId(2), false)) fails e
+      and e.kind is :forbidden
+    renamed = Edit.of(Details { name: "v1", note: "" }, Details { name: "v0", note: "" })
+    expect signed_in("ann").send(Server.builds.update(BuildId(1), renamed)) fails e
+      and e.kind is :forbidden
+  })
+}
+
+test "an earlier invitation outlasts its sender" {
+  play_on(old_lab, () => {
+    keeper = signed_in("keeper")
+    keeper.send(Server.people.set_disabled(id_of(keeper, "kim"), true))
+    expect keeper.send(Server.people.list())[1].is_disabled
+    accept(cys_code)
+    expect signed_in("cy").send(Server.account.my_name()) == "Cy"
+  })
+}
+
+test "once it's sent again, its sender is known" {
+  play_on(old_lab, () => {
+    keeper = signed_in("keeper")
+    signed_in("kim").send(Server.people.invite("Cy", "cy@example.com", :developer))
+    keeper.send(Server.people.set_disabled(id_of(keeper, "kim"), true))
+    expect not listed(keeper).has("Cy")
+    expect accept(cys_code) fails _
+  })
+}
