@@ -1,9 +1,11 @@
 #!/usr/bin/env python3
 # Fills the built server with the largest batches that it takes, and checks that every read of the
 # lab still answers.
+import contextlib
 import http.client
 import json
 import os
+import re
 import subprocess
 import time
 import uuid
@@ -16,11 +18,11 @@ BATCHES = 1200
 LONGEST_NOTE = "".join(chr(0x1F300 + i) for i in range(300))
 
 
-class Keeper:
-    def __init__(self):
+class Person:
+    def __init__(self, email=KEEPER["email"]):
         self.connection = http.client.HTTPConnection("127.0.0.1", PORT, timeout=60)
         self.cookie = ""
-        self.send("account/sign_in", **KEEPER)
+        self.send("account/sign_in", email=email, password=KEEPER["password"])
 
     def post(self, export, **arguments):
         self.connection.request("POST", f"/_calls/{export}", json.dumps(arguments), {
@@ -41,16 +43,29 @@ class Keeper:
 def sign_in_once_started():
     for _ in range(300):
         try:
-            return Keeper()
+            return Person()
         except ConnectionRefusedError:
             time.sleep(0.1)
     raise TimeoutError("the server didn't start")
 
 
-def fill(keeper):
+# This has to be the server's first invitation, whose link is in the log.
+def invited(keeper, name, role):
+    keeper.send("people/invite", name=name, email=f"{name}@example.com", role=role)
+    for _ in range(300):
+        with open("server.log") as log:
+            link = re.search(r"/reset#(\w+)\W", log.read())
+        if link:
+            keeper.send("reset/set_password", code=link[1], password=KEEPER["password"])
+            return Person(f"{name}@example.com")
+        time.sleep(0.1)
+    raise TimeoutError("no invitation was mailed")
+
+
+def fill(keeper, author):
     keeper.send("machines/add", name="osprey", description="As delivered")
     for batch in range(BATCHES):
-        keeper.send(
+        author.send(
             "timings/record", setup_id=1, build=f"v{batch % 2}", timings="10 " * 200, note=LONGEST_NOTE
         )
 
@@ -72,8 +87,18 @@ def check_every_read(keeper):
     assert len(keeper.send("builds/list")) == 3
     assert len(keeper.send("machines/list")) == 1
     assert keeper.send("builds/one", id=1)["name"] == "v0"
-    assert keeper.send("builds/may_rename", id=1)
     assert keeper.send("machines/one", id=1)["name"] == "osprey"
+
+
+# The keeper's timing is the last of the build's, so all the others are read first.
+def check_renaming(keeper, author):
+    def rename(was, now):
+        details = {"was": {"name": was, "note": ""}, "now": {"name": now, "note": ""}}
+        return author.post("builds/update", id=1, details=details)[0]
+
+    assert author.send("builds/may_rename", id=1) and rename("v0", "first") == 200
+    keeper.send("timings/record", setup_id=1, build="first", timings="10", note="")
+    assert not author.send("builds/may_rename", id=1) and rename("first", "v0") == 403
 
 
 def seconds_for(keeper, query):
@@ -105,20 +130,29 @@ def check_cost_of_queries(keeper):
         assert seconds < limit, f"a {field} of {len(text)} characters took {seconds:.1f} s"
 
 
-def main():
-    settings = {"ADMIN_EMAIL": KEEPER["email"], "ADMIN_PASSWORD": KEEPER["password"]}
+# Runs the server, and gives its first keeper.
+@contextlib.contextmanager
+def serving():
+    settings = {"ADMIN_EMAIL": KEEPER["email"], "ADMIN_PASSWORD": KEEPER["password"], "SMTP": "log"}
     with open("server.log", "w") as log:
         server = subprocess.Popen(
             [os.environ["PROGRAM"]], env={**os.environ, **settings}, stdout=log, stderr=log
         )
         try:
-            keeper = sign_in_once_started()
-            fill(keeper)
-            check_cost_of_queries(keeper)
-            check_every_read(keeper)
+            yield sign_in_once_started()
         finally:
             server.terminate()
             server.wait()
 
 
-main()
+def main():
+    with serving() as keeper:
+        author = invited(keeper, "ann", "developer")
+        fill(keeper, author)
+        check_cost_of_queries(keeper)
+        check_every_read(keeper)
+        check_renaming(keeper, author)
+
+
+if __name__ == "__main__":
+    main()
