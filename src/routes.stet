@@ -27,7 +27,10 @@ pub fn add(edit router: backend.Router) {
   comparisons.add_routes(edit router)
   log.add_routes(edit router)
   machines.add_routes(edit router)
-  people.add_routes(edit router)
+
+  // Putting a keeper out takes some 4 KB for each invitation that it withdraws, and the store lets
+  // them send 100,000 a day. With the usual limit, that would keep them from being disabled.
+  router.with(http.Options { memory: 1 << 30 }, group => people.add_routes(edit group))
   reset.add_routes(edit router)
   setups.add_routes(edit router)
   timings.add_routes(edit router)
