@@ -49,7 +49,7 @@ Comparisons:
 - A change that's recorded late moves no timing. The keeper can withdraw those that were entered meanwhile, and their authors can enter them again.
 - There is one benchmark, so a timing doesn't say which test was run.
 - Two machines, or two builds, can't have the same name, whatever its case or spacing. So "Lab 1" and "lab1" are one name, and characters that don't show count as spacing. A name that's all spacing is refused.
-- Those that an earlier release saved with only their spacing to tell them apart keep their names until someone renames them. A timing for such a build has to give its name with that spacing.
+- Those that an earlier release saved with only their spacing to tell them apart keep their names until someone renames them. A timing for such a build has to give its name with that spacing. A build whose name is all spacing keeps it too, and its note can be edited.
 - A retired machine gets no new setups, and isn't suggested for measurements. Its timings still count, and it can be put back in use.
 - A timing is above 0 and at most a billion microseconds, with up to three decimals. Up to 200 can be entered at once, and one that can't be read stops them all.
 - A comma inside a number is refused, since "1,250" could mean three things.

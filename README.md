@@ -4,7 +4,7 @@ A speed test log for a trading firm's lab. Developers type in how many microseco
 
     ADMIN_EMAIL=you@example.com ADMIN_PASSWORD=choose-a-password stet run --watch
 
-Open http://127.0.0.1:8081, and sign in with those as the first keeper. Then add a machine, and invite the developers under People. `stet run` prints each invitation in place of mailing it. It needs Node 22.15 or later, and the tests need Chromium and Python 3 too. Any keeper can demote or disable another.
+Open http://127.0.0.1:8081, and sign in with those as the first keeper. Then add a machine, and invite the developers under People. `stet run` prints each invitation in place of mailing it. It needs Node 22.15 or later, and the tests need Chromium and Python 3 too. Any keeper can demote or disable another, which withdraws each invitation of theirs that hasn't been accepted. Invitations from before this release have no known sender, so they stay until someone withdraws them under People, or sends them again.
 
 Start reading at src/state.stet, which has the data and its rules, and src/chains.stet, which has the search. src/chain_order.stet says which chain it has to find. The page is in site/, and share/ has what both sides use.
 
@@ -13,15 +13,21 @@ Proved for every mutation, and checked again at run time (src/state.stet):
 - Only a keeper starts a setup or changes a machine.
 - A setup is never erased, and only its description changes. A new one gets its machine's next number, and a retired machine gets none.
 - A saved timing is never erased, and its setup, build, value and author never change. Its setup and its build exist.
-- Nobody adds a timing, a build or a setup under someone else's account, and a withdrawal names the account that made it. The page shows an account by a name that its owner chooses, which may be someone else's too.
+- Nobody adds a timing, a build or a setup under someone else's account, and a withdrawal names the account that made it.
 - Only its author or a keeper changes a timing or a build.
+- Only a keeper restores a timing that someone other than its author withdrew, and withdrawing a timing again changes nothing.
+- Only a keeper renames a build that someone other than its author has a timing for, withdrawn or not.
 - A later setup or build gets a higher id, which is how the search tells that it's newer.
-- A machine or a build is never given another's name, or one that's all spacing. What counts as spacing, and which spellings are one name, is only tested.
+- A person, a machine or a build is never given another's name, or one that's all spacing. Accounts that shared a name before this release still do. What counts as spacing, and which spellings are one name, is only tested.
 
 Proved of recording (src/timings.stet):
 - One timing is saved for each value, on the setup that the request selected, for a build of the name that it gave. Reading the typed values is only tested.
 - Readable values for a setup that exists aren't refused, unless the build's name is all spacing, or several builds from an earlier release have it.
-- Its author or a keeper can withdraw or restore a timing, and that changes no other.
+- Its author or a keeper can withdraw a timing. A keeper can restore it, and so can an author who withdrew it themselves. That changes no other timing.
+
+Proved of invitations (src/people.stet):
+- An invitation is saved with the keeper who sent it last.
+- Disabling someone, or making them a developer, goes through every invitation of theirs, and has Stet's accounts withdraw each one that they report as open. It withdraws nobody else's. That this ends the link for good is only tested.
 
 Proved of each answer to a comparison, starting from the saved rows (src/comparisons.stet):
 - It uses exactly the timings that aren't withdrawn, each under its own setup and build.
@@ -42,6 +48,9 @@ Only tested:
 - The form sends the setup that's selected, and keeps it through Back, Forward and a reload.
 - Everything that the page shows, including a setup's label and status, the builds that a field offers, and the log's search and filters.
 - Every read of the lab answers with 240,000 timings that have the longest notes, and no query of the log takes much longer than a plain one (test/large_lab.py).
+- A keeper who has sent 100,000 invitations, which is all that the store takes from one person in a day, can still be disabled (slow/many_invitations.py, which the gate doesn't run). They're withdrawn in one change, so several times as many wouldn't fit in its memory, and it would be refused.
+- A free name is accepted, a withdrawn invitation frees its name, and a keeper who's added at a start gets the first free one.
+- The last release's data opens, and the new rules apply to its withdrawals and timings (src/upgrade.tests).
 - A comparison of two known builds gets an answer, and valid changes to machines, setups and builds are accepted. Generated histories are checked against a plain model (src/histories.tests).
 - A suggestion's chain is no shorter than promised, it has no needless measurement, and the best ones are those offered.
 - Dividing medians and multiplying the ratios, which is in floating point. A difference that's exactly halfway, such as 0.05%, may be rounded either way.
@@ -56,5 +65,7 @@ For a hosting service, run `stet release --verify --target x86_64-linux-gnu` and
 - HOST=0.0.0.0 serves other machines, and PORT is 8080 by default. HOSTS lists the names that people call it by, separated by commas, such as notes.example.com or a router's nas.lan or nas.fritz.box. The server refuses any other, apart from an address or a local name such as localhost.
 - STET_BEHIND_PROXY=https says that a proxy in front of it handles TLS. With no proxy, as on a local network, set it to `none`. Passwords and cookies then travel unencrypted.
 - DATA is the folder that it saves in, which has to be on a disk that lasts. After the first start, set DATA_THERE=1, so that it won't start empty if that disk is missing. Back it up with `out/backup --from FOLDER --to NEW_FOLDER`, and never with cp.
-- ADMIN_EMAIL and ADMIN_PASSWORD add a keeper. Use an address that's yours, since its mail can reset the password. If no keeper can sign in, a new address adds another.
+- ADMIN_EMAIL and ADMIN_PASSWORD add a keeper, called "Lab keeper", or "Lab keeper 2" and so on if that's taken. Use an address that's yours, since its mail can reset the password. If no keeper can sign in, a new address adds another.
 - SMTP is the mail relay's HOST:PORT, and SMTP_LOGIN is user:password@HOST if it needs a login. MAIL_FROM is the sender's address, and SITE_URL is where a mail's links lead.
+
+Once someone has been invited, a release that didn't save invitations' senders won't start on the data unless it's told to drop them. `stet doc STORE-MIGRATIONS.back` says how.
