@@ -4,7 +4,7 @@ A speed test log for a trading firm's lab. Developers type in how many microseco
 
     ADMIN_EMAIL=you@example.com ADMIN_PASSWORD=choose-a-password stet run --watch
 
-Open http://127.0.0.1:8081, and sign in with those as the first keeper. Then add a machine, and invite the developers under People. `stet run` prints each invitation in place of mailing it. It needs Node 22.15 or later, and the tests need Chromium and Python 3 too. Any keeper can demote or disable another, which withdraws each invitation of theirs that hasn't been accepted. Invitations from before this release have no known sender, so they stay until someone withdraws them under People, or sends them again.
+Open http://127.0.0.1:8081, and sign in with those as the first keeper. Then add a machine, and invite the developers under People. `stet run` prints each invitation in place of mailing it. It needs Node 22.15 or later, and the tests need Chromium and Python 3 too. Any keeper can demote or disable another, which withdraws each invitation of theirs that hasn't been accepted. Invitations from before the app began saving their senders have no known sender, so they stay. A keeper can withdraw one under People, and one that's sent again belongs to whoever sent it.
 
 Start reading at src/state.stet, which has the data and its rules, and src/chains.stet, which has the search. src/chain_order.stet says which chain it has to find. The page is in site/, and share/ has what both sides use.
 
@@ -18,7 +18,7 @@ Proved for every mutation, and checked again at run time (src/state.stet):
 - Only a keeper restores a timing that someone other than its author withdrew, and withdrawing a timing again changes nothing.
 - Only a keeper renames a build that someone other than its author has a timing for, withdrawn or not.
 - A later setup or build gets a higher id, which is how the search tells that it's newer.
-- A person, a machine or a build is never given another's name, or one that's all spacing. Accounts that shared a name before this release still do. What counts as spacing, and which spellings are one name, is only tested.
+- A person, a machine or a build is never given another's name, or one that's all spacing. That doesn't cover accounts that an earlier release let share a name, which keep it. What counts as spacing, and which spellings are one name, is only tested.
 
 Proved of recording (src/timings.stet):
 - One timing is saved for each value, on the setup that the request selected, for a build of the name that it gave. Reading the typed values is only tested.
@@ -50,7 +50,7 @@ Only tested:
 - Every read of the lab answers with 240,000 timings that have the longest notes, and no query of the log takes much longer than a plain one (test/large_lab.py).
 - A keeper who has sent 100,000 invitations, which is all that the store takes from one person in a day, can still be disabled (slow/many_invitations.py, which the gate doesn't run). They're withdrawn in one change, so several times as many wouldn't fit in its memory, and it would be refused.
 - A free name is accepted, a withdrawn invitation frees its name, and a keeper who's added at a start gets the first free one.
-- The last release's data opens, and the new rules apply to its withdrawals and timings (src/upgrade.tests).
+- Data from before people's names had to differ opens, and the new rules apply to its withdrawals and timings (src/upgrade.tests).
 - A comparison of two known builds gets an answer, and valid changes to machines, setups and builds are accepted. Generated histories are checked against a plain model (src/histories.tests).
 - A suggestion's chain is no shorter than promised, it has no needless measurement, and the best ones are those offered.
 - Dividing medians and multiplying the ratios, which is in floating point. A difference that's exactly halfway, such as 0.05%, may be rounded either way.
