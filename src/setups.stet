@@ -48,7 +48,12 @@ pub fn in_use(db: State, user: User) -> List<SetupId> {
     if can_measure_on(db, id) { result.has(id) }
   }
 
-  access.machine_ids(db, user).filter_map(id => in_use_on(db, user, id)).sorted().reversed()
+  found = access.machine_ids(db, user).filter_map(id => in_use_on(db, user, id))
+  prove every id: SetupId {
+    if can_measure_on(db, id) { found.has(id) }
+  }
+
+  found.sorted().reversed()
 }
 
 fn in_use_on(db: State, user: User, machine_id: MachineId) -> SetupId? {
