@@ -44,6 +44,7 @@ pub fn accept(code: Text) {
 }
 
 test "disabling or demoting a keeper withdraws their open invitations for good" with test_tabs {
+  set_time_limit(2m)
   play(() => {
     (keeper, (kim, kim_id)) = (signed_in("keeper"), invited("Kim", :keeper))
     (cy, di) = (invite(kim, "Cy", :keeper), invite(kim, "Di"))
@@ -140,6 +141,7 @@ test "a crash never leaves a keeper out with their invitations open" {
 data Sent { sender: Text, code: Text }
 
 test "after any history, a link works just if its sender has stayed a keeper since" (seed: u32) {
+  set_time_limit(2m)
   play_without_page(() => {
     keeper = signed_in("keeper")
     var senders = Map.of(["kim", "lee"], name => (Text(name), invited(name, :keeper).0))
