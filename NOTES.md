@@ -1,7 +1,7 @@
 # Notes
 
 ## Open questions
-1. Should letters that only look alike make one name? Today they don't, for people as for builds, so "Lab keeper" with a Cyrillic "а" is a free name. The alternative is that only a keeper changes people's names.
+None.
 
 ## Rules that always hold
 Who may do what:
@@ -34,6 +34,10 @@ Comparisons:
 - A build's figure on a setup is the median of its timings there, leaving out those that are withdrawn.
 - Asking about two builds the other way round uses the same chain, backward.
 - A suggested measurement can be taken today, and taking it bridges the gap.
+- Faster or Slower is never said unless every median in the chain has at least five timings and the range leaves out ×1.
+- Swapping the builds swaps Faster and Slower, and changes no other badge, disagreement or advice.
+- Advice can be taken today, and taking it, with nothing else changed, makes that setup the comparison's only link, with at least five timings behind each median.
+- Withdrawn timings count in no margin, range, list of other setups or advice.
 
 ## Other rules
 - There may be several keepers. They also manage the accounts, and there's no role above theirs.
@@ -48,7 +52,7 @@ Comparisons:
 - A setup that has been replaced still takes timings, and the form warns whoever enters them.
 - A change that's recorded late moves no timing. The keeper can withdraw those that were entered meanwhile, and their authors can enter them again.
 - There is one benchmark, so a timing doesn't say which test was run.
-- Two machines, or two builds, can't have the same name, whatever its case or spacing. So "Lab 1" and "lab1" are one name, and characters that don't show count as spacing. A name that's all spacing is refused.
+- Two machines, or two builds, can't have the same name, whatever its case or spacing. So "Lab 1" and "lab1" are one name, and characters that don't show count as spacing. A name that's all spacing is refused. Letters that only look alike, such as a Cyrillic "а", make different names.
 - Those that an earlier release saved with only their spacing to tell them apart keep their names until someone renames them. A timing for such a build has to give its name with that spacing. A build whose name is all spacing keeps it too, and its note can be edited.
 - A retired machine gets no new setups, and isn't suggested for measurements. Its timings still count, and it can be put back in use.
 - A timing is above 0 and at most a billion microseconds, with up to three decimals. Up to 200 can be entered at once, and one that can't be read stops them all.
@@ -62,4 +66,21 @@ Comparisons:
 - Cancel or Escape closes a form's dialog and drops what was typed. A click outside it does nothing.
 - Until two builds are chosen, the newest is compared with the one before it.
 - Up to three measurements are suggested: single ones first, and then those that give a shorter chain. On a setup that neither build is chained to, the suggestion is to measure both.
-- A difference that rounds to 0.0% is called no change. A link gets a caution if a median rests on one timing, or if the two builds' timings overlap.
+
+How sure a comparison is:
+- A median of n timings has a margin once n is five or more. Sort them, and drop n/4, rounded down, from each end. The margin is 3 × (largest left − smallest left) ÷ median ÷ √n.
+- A chain's margin M is the square root of the sum of its medians' squared margins, two for each link, and is at least 0.1%. Its range runs from ratio ÷ (1 + M) to ratio × (1 + M), ends included. Each link shows its range as a chain of one, or that it has too few timings.
+- The badge is the first that fits, and is decided before rounding:
+  1. "Too few timings", with no range, if any median in the chain has fewer than five.
+  2. "Faster" or "Slower", if the range leaves out ×1.
+  3. "No change", if M is at most 1%.
+  4. "Too close to call".
+- Floating point may settle an exact edge either way, but alike in both directions of asking.
+- The sentence says "about the same time as" for No change, and for a difference that rounds to 0.0%. Only Faster and Slower color it.
+- Under each link are the other setups that measured both its builds, in use or not, each with its ratio and any range. One disagrees if it and the link both have ranges, and those share no point. Those are marked and come first, and each group has the newest first. Five are shown at most, and the rest are counted.
+- If any disagrees, "Another setup disagrees" stands beside the badge. That changes neither the badge nor the range.
+- "Too few timings" and "Too close to call" come with advice. The goal is five timings for the former, and for the latter twice the count behind the chain's thinnest median.
+- Of the setups that can be measured on today, the advice names the one that needs the fewest new timings to bring both compared builds up to the goal, and the newer on a tie. It says how many each needs, with the older build first, and leaves out one that needs none. If no machine is in use, it says so.
+- Each build in the advice leads to the form, with that build and setup selected. A save leads back to the comparison, whose advice is worked out afresh.
+- A link's dot plot has its ends labeled in µs, or its one value if they're the same. A wild timing is drawn as a ring beyond the end, and named below its build's dots. It still counts.
+- A timing is wild if it's over four times as far from the median of the link's timings as it takes to reach half of each build's. If that takes no distance, the nearest timing that differs sets it.
