@@ -1,0 +1,82 @@
+// How sure a chain's ratio is: its range, and the badge that follows from it.
+import ../share/micros
+import ../share/samples { Link, Sample }
+
+// A median needs this many timings to have a margin.
+pub const enough_timings = 5
+
+const least_margin = 0.001
+const most_margin_for_no_change = 0.01
+
+// Both ends are included.
+pub data Range { low: F64, high: F64 }
+
+pub type Badge = too_few | faster | slower | no_change | too_close
+
+// What a chain says when it's read in one direction.
+data Reading { ratio: F64, margin: F64 }
+
+// Rounding may settle an exact edge one way for a chain, and the other way for the same chain
+// backward. So it's read in both directions, and nothing is said of it unless both agree.
+pub type Estimate { forward: Reading, backward: Reading }
+
+const exactly_one = Estimate {
+  forward: Reading { ratio: 1.0, margin: 0.0 },
+  backward: Reading { ratio: 1.0, margin: 0.0 },
+}
+
+// A sample's median, and that median's margin.
+data Figure { median: F64, margin: F64 }
+
+// This is none if any median has too few timings.
+pub fn estimate(chain: [Link]) -> Estimate? {
+  if chain.any(link => link.support() < enough_timings) { return none }
+  pairs = chain.map(link => (figure_of(link.from), figure_of(link.to)))
+  Estimate {
+    forward: reading_of(pairs),
+    backward: reading_of(pairs.reversed().map(((from, to)) => (to, from))),
+  }
+}
+
+fn figure_of(sample: Sample) -> Figure {
+  sorted = sample.values.sorted()
+  (median, dropped) = (F64(micros.median(sorted)), sorted.size / 4)
+  spread = F64(sorted[sorted.size - 1 - dropped] - sorted[dropped])
+  Figure { median, margin: 3.0 * spread / median / F64(sorted.size).sqrt() }
+}
+
+// Each pair is the two ends of one link.
+fn reading_of(pairs: [(Figure, Figure)]) -> Reading {
+  var ratio = 1.0, squares = 0.0
+  for (from, to) in pairs {
+    ratio *= to.median / from.median
+    squares += from.margin * from.margin + to.margin * to.margin
+  }
+
+  Reading { ratio, margin: max(squares.sqrt(), least_margin) }
+}
+
+fn Reading.range(self) -> Range {
+  Range { low: @ratio / (1.0 + @margin), high: @ratio * (1.0 + @margin) }
+}
+
+pub fn Estimate.range(self) -> Range { @forward.range() }
+
+// Whether all of its range is above all of the other's.
+fn Estimate.is_above(self, other: Estimate) -> Bool {
+  @forward.range().low > other.forward.range().high
+    and @backward.range().high < other.backward.range().low
+}
+
+fn Estimate.is_tight(self) -> Bool {
+  @forward.margin <= most_margin_for_no_change and @backward.margin <= most_margin_for_no_change
+}
+
+pub fn badge(found: Estimate?) -> Badge {
+  known = found else return :too_few
+  match (exactly_one.is_above(known), known.is_above(exactly_one)) {
+    (true, false) => :faster
+    (false, true) => :slower
+    else => if known.is_tight() { :no_change } else { :too_close }
+  }
+}
