@@ -6,13 +6,15 @@ import ../share/values { BuildId, SetupId, TimingId }
 import ./access
 import ./bridges { Bridge }
 import ./chains
+import ./margins { Badge, Range }
 import ./setups { ShownSetup }
 import ./state { State, Timing }
 
-// `from` and `to` are the names of the link's builds.
-pub data Step { link: Link, setup: ShownSetup, from: Text, to: Text }
+// `from` and `to` are the names of the link's builds. There's no range with too few timings.
+pub data Step { link: Link, setup: ShownSetup, from: Text, to: Text, range: Range? }
+pub data Verdict { badge: Badge, range: Range? }
 pub data Suggestion { builds: List<Text>, setup: ShownSetup, length: Int }
-pub type Outcome = chain(List<Step>) | gap(List<Suggestion>)
+pub type Outcome = chain(List<Step>, Verdict) | gap(List<Suggestion>)
 pub data Comparison { from_id: BuildId, to_id: BuildId, from: Text, to: Text, outcome: Outcome }
 
 const max_suggestions = 3
@@ -89,7 +91,7 @@ export query compare(
   }
 
   // No link is shown under another setup, or under other builds' names.
-  claim if succeeds and result is some(pair) and pair.outcome is :chain(steps) {
+  claim if succeeds and result is some(pair) and pair.outcome is :chain(steps, _) {
     every step in steps { is_labeled(db, step) }
   }
 
@@ -113,7 +115,7 @@ export query compare(
   (from, to) = (name_of(db, user, from_id), name_of(db, user, to_id))
   samples = all_samples(db, user)
   outcome: Outcome = match chains.shortest(samples, from_id, to_id) {
-    some(chain) => :chain(steps_for(db, user, chain))
+    some(chain) => :chain(steps_for(db, user, chain), verdict_for(chain))
     none => :gap(suggestions(db, user, samples, from_id, to_id))
   }
 
@@ -121,7 +123,7 @@ export query compare(
 }
 
 spec fn links_of(outcome: Outcome) -> List<Link>? {
-  :chain(steps) = outcome else return none
+  :chain(steps, _) = outcome else return none
   steps.map(step => step.link)
 }
 
@@ -172,7 +174,13 @@ fn step_for(db: State, user: User, link: Link) -> Step {
     setup: setups.shown(db, user, link.from.setup_id),
     from: name_of(db, user, link.from.build_id),
     to: name_of(db, user, link.to.build_id),
+    range: margins.estimate([link])?.range(),
   }
+}
+
+fn verdict_for(chain: [Link]) -> Verdict {
+  estimate = margins.estimate(chain)
+  Verdict { badge: margins.badge(estimate), range: estimate?.range() }
 }
 
 fn suggestions(

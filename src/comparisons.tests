@@ -31,7 +31,7 @@ test "a median takes in every timing on its setup, but not one that's withdrawn"
     is_withdrawn = each(false, true)
     keeper.send(Server.timings.set_withdrawn(outlier, is_withdrawn))
     compared = keeper.send(Server.comparisons.compare(BuildId(1), BuildId(3))) else never
-    :chain(steps) = compared.outcome else panic("there's no chain")
+    :chain(steps, _) = compared.outcome else panic("there's no chain")
     medians = steps.map(step => "{step.link.from.median()} {step.link.to.median()}")
     expect medians[0] == (if is_withdrawn { "9.5000 8.0000" } else { "10.0000 8.0000" })
     expect medians[1..] == ["100.0000 110.0000"]
@@ -46,7 +46,7 @@ test "the page shows the answer, its chain and the timings behind it" with test_
     expect tab.texts(css(".hop strong")) == ["×0.800", "×1.100"]
     expect tab.texts(css(".hop small")) == ["osprey #1", "osprey #2"]
     expect tab.texts(css(".median")) == ["10 µs", "8 µs", "100 µs", "110 µs"]
-    expect tab.texts(css(".caution")) == ["A median here rests on a single timing."]
+    expect tab.texts(css(".link-range")) == List.filled(2, Text("Too few timings for a range"))
     expect tab.count(css(".dot")) == 7
 
     tab.click("Swap")
@@ -88,18 +88,6 @@ test "a suggestion leads to its own build, whatever is in its name" with test_ta
     tab.type("Timings in microseconds", "55")
     tab.click("Save timings")
     expect tab.texts(css(".verdict")) == ["{name} takes 50.0% less time than v3"]
-  })
-}
-
-test "a link gets a caution just if its builds' timings overlap" with test_tabs {
-  play(() => {
-    keeper = signed_in("keeper")
-    setup = add_machine(keeper, "osprey")
-    (typed, overlaps) = each(("8 9", false), ("9 10", true), ("12 13", true), ("13 14", false))
-    measure(keeper, setup, "v1", "10 12")
-    measure(keeper, setup, "v2", typed)
-    cautions = keeper.open_tab("/").texts(css(".caution"))
-    expect cautions.size == Int(overlaps) and cautions.all(words => words.contains("overlap"))
   })
 }
 

@@ -70,7 +70,7 @@ fn check_comparison(keeper: TestClient, model: Model, from: Int, to: Int) {
   runs = model.runs.filter(run => run.counts)
   compared = keeper.send(Server.comparisons.compare(BuildId(from), BuildId(to))) else never
   match compared.outcome {
-    :chain(steps) => {
+    :chain(steps, _) => {
       expect distance(runs, from, to) == Int(steps.size)
       for step in steps {
         expect step.link.from.values == values_of(runs, step.setup.id, step.from)

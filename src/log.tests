@@ -53,7 +53,7 @@ test "a log that's larger than a request's memory can be read and compared" with
     if each(true, false) {
       expect logged(keeper).size == 25
     } else {
-      expect keeper.send(Server.comparisons.compare(none, none))?.outcome is some(:chain([_]))
+      expect keeper.send(Server.comparisons.compare(none, none))?.outcome is some(:chain([_], _))
     }
   })
 }

@@ -1,29 +1,44 @@
 // A comparison's answer, the chain that it came from, and the timings behind each link.
 import ../../share/samples { Link, Sample, chain_ratio }
-import ../../src/comparisons { Comparison, Step }
+import ../../src/comparisons { Comparison, Step, Verdict }
+import ../../src/margins { Badge }
 import ./figures
 import ./setup_parts { StatusBadge }
 
-pub view Chain(pair: Comparison, steps: List<Step>) {
+table look_of(badge: Badge) -> (Str, Literal) {
+  :too_few   => ("Too few timings", "warning")
+  :faster    => ("Faster", "success")
+  :slower    => ("Slower", "danger")
+  :no_change => ("No change", "muted")
+  :too_close => ("Too close to call", "warning")
+}
+
+pub view Chain(pair: Comparison, steps: List<Step>, verdict: Verdict) {
   live ratio = chain_ratio(steps.map(step => step.link))
-  live direction = figures.direction(@ratio)
+
+  (label, tone) = look_of(verdict.badge)
 
   <div class="card stack">
-    <div><span class="badge {@direction.tone}">{@direction.label}</span></div>
+    <div class="row badges"><span class="badge {tone}">{label}</span></div>
     <h2 class="verdict">
-      "{pair.to} takes " <span class={@direction.tone}>{difference(@ratio)}</span> " {pair.from}"
+      "{pair.to} takes "
+      <span class={if verdict.badge is :faster | :slower { tone }}>
+        if verdict.badge is :no_change { {figures.same_time} } else { {figures.difference(@ratio)} }
+      </span>
+      " {pair.from}"
     </h2>
+    if verdict.range is not none { <p class="range">{figures.likely(verdict.range)}</p> }
     <ol class="chain" aria-label="The chain">
       <li class="build">{pair.from}</li>
       for step in steps key step.setup.id {
         <li class="hop">
-          <strong>"×{step.link.ratio().to_fixed(3)}"</strong><small>{step.setup.label}</small>
+          <strong>{figures.times(step.link.ratio())}</strong><small>{step.setup.label}</small>
         </li>
         <li class="build">{step.to}</li>
       }
     </ol>
     <p class="muted">
-      "×{@ratio.to_fixed(3)} overall, "
+      "{figures.times(@ratio)} overall, "
       if steps.size == 1 {
         "from a setup that measured both."
       } else {
@@ -35,14 +50,6 @@ pub view Chain(pair: Comparison, steps: List<Step>) {
   for step in steps key step.setup.id { <Evidence step={step}/> }
 }
 
-fn difference(ratio: F64) -> Text {
-  match figures.direction(ratio) {
-    :faster => "{figures.percent_off(ratio)} less time than"
-    :level => "about the same time as"
-    :slower => "{figures.percent_off(ratio)} more time than"
-  }
-}
-
 view Evidence(step: Step) {
   <div class="card stack">
     <div class="row">
@@ -52,18 +59,8 @@ view Evidence(step: Step) {
     </div>
     <Strip build={step.from} sample={step.link.from} link={step.link}/>
     <Strip build={step.to} sample={step.link.to} link={step.link}/>
-    if caution(step.link) is some(words) { <small class="warning caution">{words}</small> }
+    <p class="link-range" class.warning={step.range is none}>{figures.likely(step.range)}</p>
   </div>
-}
-
-fn caution(link: Link) -> Text? {
-  if link.support() == 1 { return "A median here rests on a single timing." }
-  overlaps = link.from.fastest() <= link.to.slowest() and link.to.fastest() <= link.from.slowest()
-  if overlaps {
-    "These builds' timings overlap, so their difference may be noise."
-  } else {
-    none
-  }
 }
 
 // Draws a dot for each timing, and a bar at the median.

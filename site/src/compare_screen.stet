@@ -45,8 +45,8 @@ view CompareScreen(baseline: BuildId? = none, candidate: BuildId? = none) at "/"
       />
     </div>
     match pair.outcome {
-      :chain(steps) if steps.is_empty() => <p class="empty">"Choose two different builds."</p>
-      :chain(steps) => <Chain pair={pair} steps={steps}/>
+      :chain(steps, _) if steps.is_empty() => <p class="empty">"Choose two different builds."</p>
+      :chain(steps, verdict) => <Chain pair={pair} steps={steps} verdict={verdict}/>
       :gap(suggestions) => <Gap pair={pair} suggestions={suggestions}/>
     }
   } else {

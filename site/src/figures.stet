@@ -1,18 +1,22 @@
 // How times and ratios are written.
 import ../../share/micros { Median }
+import ../../src/margins { Range }
 
-pub table Direction | label: Str  | tone: Literal {
-  faster            | "Faster"    | "success"
-  level             | "No change" | "muted"
-  slower            | "Slower"    | "danger"
+// A difference that would be written as 0.0% is "about the same".
+pub fn difference(ratio: F64) -> Text {
+  percent = ((ratio - 1.0).abs() * 100.0).to_fixed(1)
+  if percent == "0.0" { return same_time }
+  "{percent}% {if ratio < 1.0 { "less" } else { "more" }} time than"
 }
 
-// A difference that would be written as 0.0% is no change.
-pub fn direction(ratio: F64) -> Direction {
-  if percent_off(ratio) == "0.0%" { :level } else if ratio < 1.0 { :faster } else { :slower }
-}
+pub const same_time = "about the same time as"
 
-pub fn percent_off(ratio: F64) -> Text { "{((ratio - 1.0).abs() * 100.0).to_fixed(1)}%" }
+pub fn times(ratio: F64) -> Text { "×{ratio.to_fixed(3)}" }
+
+pub fn likely(range: Range?) -> Text {
+  Range { low, high } = range else return "Too few timings for a range"
+  "Likely between {times(low)} and {times(high)}"
+}
 
 // Writes a time exactly, without the zeros at the end of its decimals.
 pub fn time<D: Decimal>(value: D) -> Text {
@@ -22,4 +26,5 @@ pub fn time<D: Decimal>(value: D) -> Text {
 }
 
 expect time(Median(100)) == "100 µs" and time(Median.units(125_000)) == "12.5 µs"
-expect direction(0.9996) is :level and direction(0.999) is :faster and direction(1.001) is :slower
+expect difference(0.9996) == "about the same time as"
+expect difference(0.999) == "0.1% less time than" and difference(1.001) == "0.1% more time than"

@@ -1,0 +1,161 @@
+// How sure the page says that a comparison is, in labs that were worked out by hand.
+import test_tabs { BrowserTab, css }
+import server/scenarios { TestClient }
+import ../share/micros { Micros }
+import ./account { signed_in }
+import ./lab { add_build, add_machine, logged, measure }
+import ./main { play }
+import ./setups { ShownSetup }
+import ./timings
+
+with scenarios
+
+// Gives the keeper, osprey #1 and kestrel #1. The builds are v1, v2 and v3.
+fn fresh_lab() -> (TestClient, ShownSetup, ShownSetup) {
+  keeper = signed_in("keeper")
+  for name in ["v1", "v2", "v3"] { _ = add_build(keeper, name) }
+  (osprey, kestrel) = (add_machine(keeper, "osprey"), add_machine(keeper, "kestrel"))
+  (keeper, osprey, kestrel)
+}
+
+// The five timings from 2 below to 2 above, so many times over.
+fn about(time: Int, times: Int = 1) -> Text {
+  "{time - 2} {time - 1} {time} {time + 1} {time + 2} ".repeat(times)
+}
+
+fn measure_both(keeper: TestClient, setup: ShownSetup, v1: Str, v2: Str) {
+  measure(keeper, setup, "v1", v1)
+  measure(keeper, setup, "v2", v2)
+}
+
+fn withdraw(keeper: TestClient, time: Micros) {
+  id = (logged(keeper).first_where(entry => entry.micros == time) else never).id
+  keeper.send(Server.timings.set_withdrawn(id, true))
+}
+
+fn against_v1(reader: TestClient, candidate: Int) -> BrowserTab {
+  reader.open_tab("/?baseline=1&candidate={candidate}")
+}
+
+// The badges, the sentence and any range.
+fn said(tab: BrowserTab) -> List<Text> { tab.texts(css(".badges .badge, .verdict, .range")) }
+
+fn color(tab: BrowserTab) -> Text { tab.attribute(css(".verdict span"), "class") else "" }
+
+test "case 1: a small difference is too close to call until there are enough timings"
+    with test_tabs {
+  play(() => {
+    (keeper, osprey, _) = fresh_lab()
+    sentence = "v2 takes 2.0% more time than v1"
+    measure_both(keeper, osprey, about(100), about(102))
+    tab = against_v1(keeper, 2)
+    expect said(tab) == ["Too close to call", sentence, "Likely between ×0.983 and ×1.058"]
+    expect color(tab) == ""
+
+    measure_both(keeper, osprey, about(100), about(102))
+    tab.reload()
+    expect said(tab) == ["Too close to call", sentence, "Likely between ×0.994 and ×1.047"]
+
+    measure_both(keeper, osprey, about(100, times: 2), about(102, times: 2))
+    tab.reload()
+    expect said(tab) == ["Slower", sentence, "Likely between ×1.001 and ×1.039"]
+    expect color(tab) == "danger"
+  })
+}
+
+test "case 2: a wild timing doesn't widen the range, but counts until it's withdrawn"
+    with test_tabs {
+  play(() => {
+    (keeper, osprey, _) = fresh_lab()
+    measure_both(keeper, osprey, about(100), "108 109 110 111 500")
+    tab = against_v1(keeper, 2)
+    expect said(tab)
+      == ["Slower", "v2 takes 10.0% more time than v1", "Likely between ×1.062 and ×1.140"]
+    tab.click("Swap")
+    expect said(tab)
+      == ["Faster", "v1 takes 9.1% less time than v2", "Likely between ×0.877 and ×0.942"]
+    expect color(tab) == "success"
+
+    withdraw(keeper, 500)
+    tab.click("Swap")
+    expect said(tab) == ["Too few timings", "v2 takes 9.5% more time than v1"]
+    expect color(tab) == "" and tab.texts(css(".link-range")) == ["Too few timings for a range"]
+  })
+}
+
+test "case 3: a narrow range that takes in ×1 is no change" with test_tabs {
+  play(() => {
+    (keeper, osprey, _) = fresh_lab()
+    (steady, same) = ("100 ".repeat(5), "about the same time as")
+    (v1, v2, badge, words, range) = each(
+      (steady, "100.04 ".repeat(5), "No change", same, "×0.999 and ×1.001"),
+      (steady, "100.2 ".repeat(5), "Slower", "0.2% more time than", "×1.001 and ×1.003"),
+      (about(1000), about(1002), "No change", same, "×0.998 and ×1.006"),
+    )
+
+    measure_both(keeper, osprey, v1, v2)
+    tab = against_v1(keeper, 2)
+    expect said(tab) == [badge, "v2 takes {words} v1", "Likely between {range}"]
+    expect color(tab) == (if badge == "Slower" { "danger" } else { "" })
+  })
+}
+
+test "a difference that rounds to 0.0% isn't no change while the timings are few or noisy"
+    with test_tabs {
+  play(() => {
+    (keeper, osprey, _) = fresh_lab()
+    (typed, badge) = each((Text("100"), "Too few timings"), (about(100), "Too close to call"))
+    measure_both(keeper, osprey, typed, typed)
+    expect said(against_v1(keeper, 2))[..2] == [badge, "v2 takes about the same time as v1"]
+  })
+}
+
+fn measure_two_links(keeper: TestClient, osprey: ShownSetup, kestrel: ShownSetup) {
+  measure_both(keeper, osprey, about(100), about(110))
+  measure(keeper, kestrel, "v2", about(200))
+  measure(keeper, kestrel, "v3", about(186))
+}
+
+test "case 4: a chain can be too close to call though each of its links is clear" with test_tabs {
+  play(() => {
+    (keeper, osprey, kestrel) = fresh_lab()
+    measure_two_links(keeper, osprey, kestrel)
+    tab = against_v1(keeper, 3)
+    expect said(tab) == [
+      "Too close to call",
+      "v3 takes 2.3% more time than v1",
+      "Likely between ×0.982 and ×1.065",
+    ]
+    expect tab.texts(css(".link-range"))
+      == ["Likely between ×1.062 and ×1.140", "Likely between ×0.912 and ×0.948"]
+  })
+}
+
+test "one thin link leaves the chain without a range, but not its other links" with test_tabs {
+  play(() => {
+    (keeper, osprey, kestrel) = fresh_lab()
+    measure_two_links(keeper, osprey, kestrel)
+    withdraw(keeper, 188)
+    tab = against_v1(keeper, 3)
+    expect said(tab) == ["Too few timings", "v3 takes 2.0% more time than v1"]
+    expect tab.texts(css(".link-range"))
+      == ["Likely between ×1.062 and ×1.140", "Too few timings for a range"]
+  })
+}
+
+// Each link is ×10¹², so 26 of them are more than a float can hold.
+test "a chain whose ratio overflows still gets its badge" with test_tabs {
+  play(() => {
+    keeper = signed_in("keeper")
+    for link in 1..=26 {
+      setup = add_machine(keeper, "rig {link}")
+      measure(keeper, setup, "v{link}", "0.001 ".repeat(5))
+      measure(keeper, setup, "v{link + 1}", "1000000000 ".repeat(5))
+    }
+
+    tab = against_v1(keeper, 27)
+    expect said(tab)[0] == "Slower"
+    tab.click("Swap")
+    expect said(tab)[0] == "Faster"
+  })
+}
