@@ -13,6 +13,16 @@ pub fn Sample.median(self) -> Median {
 pub fn Sample.fastest(self) -> Micros { @values.min() else never }
 pub fn Sample.slowest(self) -> Micros { @values.max() else never }
 
+// One build's samples, under the setups that measured it.
+pub fn by_setup(samples: [Sample], build_id: BuildId) -> Map<SetupId, Sample> {
+  var found = Map<SetupId, Sample>()
+  for sample in samples {
+    if sample.build_id == build_id { found[sample.setup_id] = sample }
+  }
+
+  found
+}
+
 // Ratios are only taken of links, and a link can't be made of samples from different setups.
 pub data Link { from: Sample, to: Sample } where from.setup_id == to.setup_id
 

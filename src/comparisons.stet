@@ -7,17 +7,29 @@ import ./access
 import ./bridges { Bridge }
 import ./chains
 import ./margins { Badge, Range }
+import ./other_setups { Other }
 import ./setups { ShownSetup }
 import ./state { State, Timing }
 
 // `from` and `to` are the names of the link's builds. There's no range with too few timings.
-pub data Step { link: Link, setup: ShownSetup, from: Text, to: Text, range: Range? }
+pub data Step {
+  link: Link,
+  setup: ShownSetup,
+  from: Text,
+  to: Text,
+  range: Range?,
+  others: List<OtherSetup>,
+  others_left_out: Int,
+}
+
+pub data OtherSetup { setup: ShownSetup, ratio: F64, range: Range?, disagrees: Bool }
 pub data Verdict { badge: Badge, range: Range? }
 pub data Suggestion { builds: List<Text>, setup: ShownSetup, length: Int }
 pub type Outcome = chain(List<Step>, Verdict) | gap(List<Suggestion>)
 pub data Comparison { from_id: BuildId, to_id: BuildId, from: Text, to: Text, outcome: Outcome }
 
 const max_suggestions = 3
+const max_others = 5
 
 // The values of the timings that count for one build on one setup.
 spec fn counted(log: [(TimingId, Timing)], setup_id: SetupId, build_id: BuildId) -> List<Micros> {
@@ -115,7 +127,7 @@ export query compare(
   (from, to) = (name_of(db, user, from_id), name_of(db, user, to_id))
   samples = all_samples(db, user)
   outcome: Outcome = match chains.shortest(samples, from_id, to_id) {
-    some(chain) => :chain(steps_for(db, user, chain), verdict_for(chain))
+    some(chain) => :chain(steps_for(db, user, samples, chain), verdict_for(chain))
     none => :gap(suggestions(db, user, samples, from_id, to_id))
   }
 
@@ -157,24 +169,37 @@ spec fn describes(db: State, suggestion: Suggestion, bridge: Bridge) -> Bool {
 
 fn name_of(db: State, user: User, id: BuildId) -> Text { access.build(db, user, id).name }
 
-fn steps_for(db: State, user: User, chain: [Link]) -> List<Step> {
+fn steps_for(db: State, user: User, samples: [Sample], chain: [Link]) -> List<Step> {
   claim if succeeds { result.map(step => step.link) == chain }
   claim if succeeds {
     every step in result { is_labeled(db, step) }
   }
 
-  chain.map(link => step_for(db, user, link))
+  chain.map(link => step_for(db, user, samples, link))
 }
 
-fn step_for(db: State, user: User, link: Link) -> Step {
+fn step_for(db: State, user: User, samples: [Sample], link: Link) -> Step {
   claim if succeeds { result.link == link and is_labeled(db, result) }
 
+  others = other_setups.of_link(samples, link)
+  shown = others[..min(others.size, max_others)]
   Step {
     link,
     setup: setups.shown(db, user, link.from.setup_id),
     from: name_of(db, user, link.from.build_id),
     to: name_of(db, user, link.to.build_id),
     range: margins.estimate([link])?.range(),
+    others: shown.map(other => other_setup_for(db, user, other)),
+    others_left_out: others.size - shown.size,
+  }
+}
+
+fn other_setup_for(db: State, user: User, other: Other) -> OtherSetup {
+  OtherSetup {
+    setup: setups.shown(db, user, other.link.from.setup_id),
+    ratio: other.link.ratio(),
+    range: other.range,
+    disagrees: other.disagrees,
   }
 }
 

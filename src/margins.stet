@@ -1,4 +1,4 @@
-// How sure a chain's ratio is: its range, and the badge that follows from it.
+// How sure a chain's ratio is: its range, its badge, and whether another chain disagrees.
 import ../share/micros
 import ../share/samples { Link, Sample }
 
@@ -79,4 +79,10 @@ pub fn badge(found: Estimate?) -> Badge {
     (false, true) => :slower
     else => if known.is_tight() { :no_change } else { :too_close }
   }
+}
+
+// Whether both have ranges, and those share no point.
+pub fn disagree(one: Estimate?, other: Estimate?) -> Bool {
+  (some(a), some(b)) = (one, other) else return false
+  a.is_above(b) or b.is_above(a)
 }

@@ -1,9 +1,11 @@
 // How sure the page says that a comparison is, in labs that were worked out by hand.
 import test_tabs { BrowserTab, css }
+import extra/data_table { Query }
 import server/scenarios { TestClient }
 import ../share/micros { Micros }
 import ./account { signed_in }
-import ./lab { add_build, add_machine, logged, measure }
+import ./lab { add_build, add_machine, measure, replace_setup }
+import ./log
 import ./main { play }
 import ./setups { ShownSetup }
 import ./timings
@@ -28,8 +30,11 @@ fn measure_both(keeper: TestClient, setup: ShownSetup, v1: Str, v2: Str) {
   measure(keeper, setup, "v2", v2)
 }
 
+// Withdraws the earliest timing of that value.
 fn withdraw(keeper: TestClient, time: Micros) {
-  id = (logged(keeper).first_where(entry => entry.micros == time) else never).id
+  id = (keeper.send(Server.log.page(Query { sort: "recorded_at" })).rows
+      .first_where(entry => entry.micros == time)
+    else never).id
   keeper.send(Server.timings.set_withdrawn(id, true))
 }
 
@@ -157,5 +162,77 @@ test "a chain whose ratio overflows still gets its badge" with test_tabs {
     expect said(tab)[0] == "Slower"
     tab.click("Swap")
     expect said(tab)[0] == "Faster"
+  })
+}
+
+// ## Other setups
+
+fn others(tab: BrowserTab) -> List<Text> { tab.texts(css(".others a, .others .badge, .others p")) }
+
+// Gives osprey #2.
+fn measure_three_setups(keeper: TestClient, osprey: ShownSetup, kestrel: ShownSetup) -> ShownSetup {
+  measure_both(keeper, osprey, about(100), about(90))
+  measure_both(keeper, kestrel, about(100, times: 2), about(112, times: 2))
+  second = replace_setup(keeper, osprey)
+  measure_both(keeper, second, "50", "20")
+  second
+}
+
+const slower_on_kestrel: List<Text> = [
+  "v2 takes 12.0% more time than v1",
+  "Likely between ×1.092 and ×1.148",
+]
+
+test "case 7: a setup disagrees if its range misses the link's, and not if it has none"
+    with test_tabs {
+  play(() => {
+    (keeper, osprey, kestrel) = fresh_lab()
+    _ = measure_three_setups(keeper, osprey, kestrel)
+    tab = against_v1(keeper, 2)
+    expect tab.texts(css(".hop small")) == ["kestrel #1"]
+    expect said(tab) == ["Slower", "Another setup disagrees"] + slower_on_kestrel
+    expect others(tab) == ["osprey #1", "Disagrees", "osprey #2"]
+    expect tab.texts(css(".others strong")) == ["×0.900", "×0.400"]
+    expect tab.texts(css(".others small"))
+      == ["Likely between ×0.865 and ×0.936", "Too few timings for a range"]
+
+    tab.click("Swap")
+    expect said(tab)[..2] == ["Faster", "Another setup disagrees"]
+    expect others(tab) == ["osprey #1", "Disagrees", "osprey #2"]
+    expect tab.texts(css(".others strong")) == ["×1.111", "×2.500"]
+  })
+}
+
+test "case 8: five other setups are listed, and the rest are counted" with test_tabs {
+  play(() => {
+    (keeper, osprey, kestrel) = fresh_lab()
+    var latest = measure_three_setups(keeper, osprey, kestrel)
+    for _ in 3..=7 {
+      latest = replace_setup(keeper, latest)
+      measure_both(keeper, latest, about(100), about(108))
+    }
+
+    tab = against_v1(keeper, 2)
+    newest: List<Text> = ["osprey #7", "osprey #6", "osprey #5", "osprey #4"]
+    expect said(tab) == ["Slower", "Another setup disagrees"] + slower_on_kestrel
+    expect others(tab) == ["osprey #1", "Disagrees"] + newest + ["And 2 more"]
+
+    withdraw(keeper, 88)
+    tab.reload()
+    expect said(tab) == ["Slower"] + slower_on_kestrel
+    expect others(tab) == newest + ["osprey #3", "And 2 more"]
+  })
+}
+
+test "another setup is listed under its own link, wherever that is in the chain" with test_tabs {
+  play(() => {
+    (keeper, osprey, kestrel) = fresh_lab()
+    heron = add_machine(keeper, "heron")
+    measure(keeper, heron, "v2", about(100))
+    measure(keeper, heron, "v3", about(150))
+    measure_two_links(keeper, osprey, replace_setup(keeper, kestrel))
+    tab = against_v1(keeper, 3)
+    expect said(tab)[..2] == ["Too close to call", "Another setup disagrees"]
+    expect tab.texts(css("h3, .others a")) == ["osprey #1", "kestrel #2", "heron #1"]
   })
 }

@@ -19,7 +19,12 @@ pub view Chain(pair: Comparison, steps: List<Step>, verdict: Verdict) {
   (label, tone) = look_of(verdict.badge)
 
   <div class="card stack">
-    <div class="row badges"><span class="badge {tone}">{label}</span></div>
+    <div class="row badges">
+      <span class="badge {tone}">{label}</span>
+      if steps.any(step => step.others.any(other => other.disagrees)) {
+        <span class="badge warning">"Another setup disagrees"</span>
+      }
+    </div>
     <h2 class="verdict">
       "{pair.to} takes "
       <span class={if verdict.badge is :faster | :slower { tone }}>
@@ -59,7 +64,32 @@ view Evidence(step: Step) {
     </div>
     <Strip build={step.from} sample={step.link.from} link={step.link}/>
     <Strip build={step.to} sample={step.link.to} link={step.link}/>
-    <p class="link-range" class.warning={step.range is none}>{figures.likely(step.range)}</p>
+    <p class="row">
+      <strong>{figures.times(step.link.ratio())}</strong>
+      <span class="link-range" class.warning={step.range is none}>
+        {figures.likely(step.range)}
+      </span>
+    </p>
+    if not step.others.is_empty() { <OtherSetups step={step}/> }
+  </div>
+}
+
+view OtherSetups(step: Step) {
+  <div class="others">
+    <h4>"Other setups that measured both"</h4>
+    <ul class="list">
+      for other in step.others key other.setup.id {
+        <li>
+          <div>
+            <a href="/machines/{other.setup.machine_id}">{other.setup.label}</a>
+            <small>{figures.likely(other.range)}</small>
+          </div>
+          if other.disagrees { <span class="badge warning">"Disagrees"</span> }
+          <strong>{figures.times(other.ratio)}</strong>
+        </li>
+      }
+    </ul>
+    if step.others_left_out > 0 { <p class="muted">"And {step.others_left_out} more"</p> }
   </div>
 }
 
