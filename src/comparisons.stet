@@ -4,6 +4,7 @@ import ../share/micros { Micros }
 import ../share/samples { Link, Sample }
 import ../share/values { BuildId, SetupId, TimingId }
 import ./access
+import ./advice { Plan }
 import ./bridges { Bridge }
 import ./chains
 import ./margins { Badge, Range }
@@ -23,7 +24,9 @@ pub data Step {
 }
 
 pub data OtherSetup { setup: ShownSetup, ratio: F64, range: Range?, disagrees: Bool }
-pub data Verdict { badge: Badge, range: Range? }
+pub data Wanted { build: Text, count: Int }
+pub type Advice = not_needed | no_machine | measure(ShownSetup, List<Wanted>)
+pub data Verdict { badge: Badge, range: Range?, advice: Advice }
 pub data Suggestion { builds: List<Text>, setup: ShownSetup, length: Int }
 pub type Outcome = chain(List<Step>, Verdict) | gap(List<Suggestion>)
 pub data Comparison { from_id: BuildId, to_id: BuildId, from: Text, to: Text, outcome: Outcome }
@@ -127,7 +130,10 @@ export query compare(
   (from, to) = (name_of(db, user, from_id), name_of(db, user, to_id))
   samples = all_samples(db, user)
   outcome: Outcome = match chains.shortest(samples, from_id, to_id) {
-    some(chain) => :chain(steps_for(db, user, samples, chain), verdict_for(chain))
+    some(chain) => :chain(
+      steps_for(db, user, samples, chain),
+      verdict_for(db, user, samples, chain, from_id, to_id),
+    )
     none => :gap(suggestions(db, user, samples, from_id, to_id))
   }
 
@@ -203,9 +209,31 @@ fn other_setup_for(db: State, user: User, other: Other) -> OtherSetup {
   }
 }
 
-fn verdict_for(chain: [Link]) -> Verdict {
+fn verdict_for(
+  db: State,
+  user: User,
+  samples: [Sample],
+  chain: [Link],
+  a: BuildId,
+  b: BuildId,
+) -> Verdict {
   estimate = margins.estimate(chain)
-  Verdict { badge: margins.badge(estimate), range: estimate?.range() }
+  badge = margins.badge(estimate)
+  next: Advice = match advice.goal(chain, badge) {
+    some(goal) =>
+      advice_for(db, user, advice.cheapest(samples, setups.in_use(db, user), a, b, goal))
+    none => :not_needed
+  }
+
+  Verdict { badge, range: estimate?.range(), advice: next }
+}
+
+fn advice_for(db: State, user: User, found: Plan?) -> Advice {
+  plan = found else return :no_machine
+  :measure(
+    setups.shown(db, user, plan.setup_id),
+    plan.needs.map(need => Wanted { build: name_of(db, user, need.build_id), count: need.count }),
+  )
 }
 
 fn suggestions(

@@ -6,6 +6,7 @@ import ../share/micros { Micros }
 import ./account { signed_in }
 import ./lab { add_build, add_machine, measure, replace_setup }
 import ./log
+import ./machines
 import ./main { play }
 import ./setups { ShownSetup }
 import ./timings
@@ -45,6 +46,8 @@ fn against_v1(reader: TestClient, candidate: Int) -> BrowserTab {
 // The badges, the sentence and any range.
 fn said(tab: BrowserTab) -> List<Text> { tab.texts(css(".badges .badge, .verdict, .range")) }
 
+fn advice(tab: BrowserTab) -> Text { tab.texts(css(".advice")).join("") }
+
 fn color(tab: BrowserTab) -> Text { tab.attribute(css(".verdict span"), "class") else "" }
 
 test "case 1: a small difference is too close to call until there are enough timings"
@@ -55,16 +58,17 @@ test "case 1: a small difference is too close to call until there are enough tim
     measure_both(keeper, osprey, about(100), about(102))
     tab = against_v1(keeper, 2)
     expect said(tab) == ["Too close to call", sentence, "Likely between ×0.983 and ×1.058"]
-    expect color(tab) == ""
+    expect color(tab) == "" and advice(tab) == "5 of v1 and 5 of v2 on osprey #1"
 
     measure_both(keeper, osprey, about(100), about(102))
     tab.reload()
     expect said(tab) == ["Too close to call", sentence, "Likely between ×0.994 and ×1.047"]
+    expect advice(tab) == "10 of v1 and 10 of v2 on osprey #1"
 
     measure_both(keeper, osprey, about(100, times: 2), about(102, times: 2))
     tab.reload()
     expect said(tab) == ["Slower", sentence, "Likely between ×1.001 and ×1.039"]
-    expect color(tab) == "danger"
+    expect color(tab) == "danger" and advice(tab) == ""
   })
 }
 
@@ -85,6 +89,7 @@ test "case 2: a wild timing doesn't widen the range, but counts until it's withd
     tab.click("Swap")
     expect said(tab) == ["Too few timings", "v2 takes 9.5% more time than v1"]
     expect color(tab) == "" and tab.texts(css(".link-range")) == ["Too few timings for a range"]
+    expect advice(tab) == "1 of v2 on osprey #1" and tab.texts(css(".next a")) == ["Record v2"]
   })
 }
 
@@ -101,7 +106,7 @@ test "case 3: a narrow range that takes in ×1 is no change" with test_tabs {
     measure_both(keeper, osprey, v1, v2)
     tab = against_v1(keeper, 2)
     expect said(tab) == [badge, "v2 takes {words} v1", "Likely between {range}"]
-    expect color(tab) == (if badge == "Slower" { "danger" } else { "" })
+    expect color(tab) == (if badge == "Slower" { "danger" } else { "" }) and advice(tab) == ""
   })
 }
 
@@ -234,5 +239,102 @@ test "another setup is listed under its own link, wherever that is in the chain"
     tab = against_v1(keeper, 3)
     expect said(tab)[..2] == ["Too close to call", "Another setup disagrees"]
     expect tab.texts(css("h3, .others a")) == ["osprey #1", "kestrel #2", "heron #1"]
+  })
+}
+
+// ## Advice
+
+test "case 4: advice is for the setup in use that needs the fewest timings" with test_tabs {
+  play(() => {
+    (keeper, osprey, kestrel) = fresh_lab()
+    measure_two_links(keeper, osprey, kestrel)
+    tab = against_v1(keeper, 3)
+    if each(false, true) { tab.click("Swap") }
+    expect advice(tab) == "10 of v1 and 5 of v3 on kestrel #1"
+
+    keeper.send(Server.machines.set_retired(kestrel.machine_id, true))
+    tab.reload()
+    expect advice(tab) == "5 of v1 and 10 of v3 on osprey #1"
+
+    _ = replace_setup(keeper, osprey)
+    tab.reload()
+    expect advice(tab) == "10 of v1 and 10 of v3 on osprey #2"
+
+    keeper.send(Server.machines.set_retired(osprey.machine_id, true))
+    tab.reload()
+    expect advice(tab).starts_with("No machine is in use.") and tab.count(css(".next a")) == 0
+  })
+}
+
+// Follows the advice to the form, and saves there.
+fn take_advice(tab: BrowserTab, build: Str, setup: ShownSetup, typed: Str) {
+  tab.click("Record {build} on {setup.label}")
+  expect tab.value("Build") == build and tab.value("Setup") == "{setup.id}"
+  tab.type("Timings in microseconds", typed)
+  tab.click("Save timings")
+}
+
+test "case 5: advice leads to the form, and back to an answer" with test_tabs {
+  play(() => {
+    (keeper, osprey, kestrel) = fresh_lab()
+    measure_two_links(keeper, osprey, kestrel)
+    measure(keeper, osprey, "v3", "120")
+    tab = against_v1(keeper, 3)
+    expect tab.texts(css(".hop small")) == ["osprey #1"]
+    expect said(tab) == ["Too few timings", "v3 takes 20.0% more time than v1"]
+    expect advice(tab) == "4 of v3 on osprey #1"
+    take_advice(tab, "v3", osprey, "118 119 121 122")
+    expect said(tab)[..2] == ["Slower", "v3 takes 20.0% more time than v1"]
+  })
+}
+
+test "case 6: taking the advice moves the link to its setup" with test_tabs {
+  play(() => {
+    (keeper, osprey, kestrel) = fresh_lab()
+    measure_both(keeper, osprey, about(100, times: 4), about(101, times: 4))
+    measure(keeper, kestrel, "v1", about(100))
+    _ = replace_setup(keeper, osprey)
+    tab = against_v1(keeper, 2)
+    expect said(tab) == [
+      "Too close to call",
+      "v2 takes 1.0% more time than v1",
+      "Likely between ×0.991 and ×1.029",
+    ]
+    expect advice(tab) == "35 of v1 and 40 of v2 on kestrel #1"
+
+    take_advice(tab, "v1", kestrel, about(100, times: 7))
+    expect advice(tab) == "40 of v2 on kestrel #1"
+    take_advice(tab, "v2", kestrel, about(105, times: 8))
+    expect tab.texts(css(".hop small")) == ["kestrel #1"]
+    expect said(tab) == [
+      "Slower",
+      "Another setup disagrees",
+      "v2 takes 5.0% more time than v1",
+      "Likely between ×1.036 and ×1.064",
+    ]
+    expect others(tab) == ["osprey #1", "Disagrees"]
+  })
+}
+
+test "timings beyond the goal don't make up for the other build's" with test_tabs {
+  play(() => {
+    (keeper, osprey, kestrel) = fresh_lab()
+    measure_both(keeper, osprey, "100 100 100", "100 100 100")
+    measure(keeper, kestrel, "v1", about(100, times: 4))
+    expect advice(against_v1(keeper, 2)) == "2 of v1 and 2 of v2 on osprey #1"
+  })
+}
+
+test "a form that was opened for one build and left doesn't stand in for the other's"
+    with test_tabs {
+  play(() => {
+    (keeper, osprey, _) = fresh_lab()
+    measure_both(keeper, osprey, "100", "100")
+    tab = against_v1(keeper, 2)
+    tab.click("Record v1 on osprey #1")
+    tab.type("Timings in microseconds", "7 7")
+    tab.back()
+    tab.click("Record v2 on osprey #1")
+    expect tab.value("Build") == "v2" and tab.value("Timings in microseconds") == ""
   })
 }

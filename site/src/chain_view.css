@@ -5,6 +5,8 @@
 .chain > :is(:first-child, :last-child) { background: var(--primary); color: var(--primary-foreground) }
 .hop { flex: 1 0 6rem; display: grid; text-align: center; line-height: 1.75rem }
 .hop strong { border-bottom: 2px solid var(--primary) }
+.next { padding-top: 1rem; border-top: 1px solid var(--border) }
+.next > p { flex: 1 1 16rem; display: grid }
 
 .strip { display: grid; grid-template-columns: 9rem 1fr 7rem; gap: 0 1.5rem; align-items: center }
 .figure { display: grid; text-align: end }

@@ -1,8 +1,9 @@
 // A comparison's answer, the chain that it came from, and the timings behind each link.
 import ../../share/samples { Link, Sample, chain_ratio }
-import ../../src/comparisons { Comparison, Step, Verdict }
+import ../../src/comparisons { Advice, Comparison, Step, Verdict }
 import ../../src/margins { Badge }
 import ./figures
+import ./record_link { RecordLink }
 import ./setup_parts { StatusBadge }
 
 table look_of(badge: Badge) -> (Str, Literal) {
@@ -50,9 +51,32 @@ pub view Chain(pair: Comparison, steps: List<Step>, verdict: Verdict) {
         "by a shortest chain, of {steps.size} links. No setup measured both."
       }
     </p>
+    <NextStep pair={pair} advice={verdict.advice}/>
   </div>
   <h2>"The timings behind it"</h2>
   for step in steps key step.setup.id { <Evidence step={step}/> }
+}
+
+view NextStep(pair: Comparison, advice: Advice) {
+  match advice {
+    :not_needed => {}
+    :no_machine => <p class="next advice">
+      "No machine is in use. Ask the keeper for one, and measure both builds on it."
+    </p>
+    :measure(setup, wanted) => {
+      <div class="next row">
+        <p>
+          <small class="muted">"New timings to take"</small>
+          <strong class="advice">
+            "{wanted.map(it => "{it.count} of {it.build}").join(" and ")} on {setup.label}"
+          </strong>
+        </p>
+        for i, it in wanted key i {
+          <RecordLink pair={pair} build={it.build} setup={setup} is_primary={i == 0}/>
+        }
+      </div>
+    }
+  }
 }
 
 view Evidence(step: Step) {

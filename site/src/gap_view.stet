@@ -1,5 +1,6 @@
 // What's shown in place of an answer when no chain joins two builds.
 import ../../src/comparisons { Comparison, Suggestion }
+import ./record_link { RecordLink }
 
 pub view Gap(pair: Comparison, suggestions: List<Suggestion>) {
   <div class="card stack">
@@ -35,14 +36,7 @@ view SuggestionRow(pair: Comparison, suggestion: Suggestion, is_best: Bool) {
       </small>
     </div>
     for build in suggestion.builds {
-      <a
-        class="button"
-        class.primary={is_best}
-        aria-label="Record {build} on {suggestion.setup.label}"
-        href="/record?build={build}&setup={suggestion.setup.id}&baseline={pair.from_id}&candidate={pair.to_id}"
-      >
-        "Record {build}"
-      </a>
+      <RecordLink pair={pair} build={build} setup={suggestion.setup} is_primary={is_best}/>
     }
   </li>
 }
