@@ -1,7 +1,8 @@
 // A comparison's answer, the chain that it came from, and the timings behind each link.
-import ../../share/samples { Link, Sample, chain_ratio }
+import ../../share/samples { chain_ratio }
 import ../../src/comparisons { Advice, Comparison, Step, Verdict }
 import ../../src/margins { Badge }
+import ./dot_plot { DotPlot }
 import ./figures
 import ./record_link { RecordLink }
 import ./setup_parts { StatusBadge }
@@ -86,8 +87,7 @@ view Evidence(step: Step) {
       <StatusBadge status={step.setup.status}/>
       <span class="muted note">{step.setup.description}</span>
     </div>
-    <Strip build={step.from} sample={step.link.from} link={step.link}/>
-    <Strip build={step.to} sample={step.link.to} link={step.link}/>
+    <DotPlot link={step.link} from={step.from} to={step.to}/>
     <p class="row">
       <strong>{figures.times(step.link.ratio())}</strong>
       <span class="link-range" class.warning={step.range is none}>
@@ -115,40 +115,4 @@ view OtherSetups(step: Step) {
     </ul>
     if step.others_left_out > 0 { <p class="muted">"And {step.others_left_out} more"</p> }
   </div>
-}
-
-// Draws a dot for each timing, and a bar at the median.
-view Strip(build: Str, sample: Sample, link: Link) {
-  <div class="strip">
-    <span class="build">{build}</span>
-    <div
-      class="track"
-      role="img"
-      aria-label="From {figures.time(sample.fastest())} to {figures.time(sample.slowest())}"
-    >
-      for i, timing in sample.values key i {
-        <span
-          class="dot"
-          style.left="{position(F64(timing), link)}%"
-          data-tip={figures.time(timing)}
-        ></span>
-      }
-      <span class="middle" style.left="{position(F64(sample.median()), link)}%"></span>
-    </div>
-    <span class="figure">
-      <strong class="median">{figures.time(sample.median())}</strong>
-      <small class="muted">"median of {sample.values.size}"</small>
-    </span>
-  </div>
-}
-
-// Each link has a scale of its own, so timings from different setups never share an axis.
-fn position(time: F64, link: Link) -> Int {
-  low = F64(min(link.from.fastest(), link.to.fastest()))
-  high = F64(max(link.from.slowest(), link.to.slowest()))
-  if low == high {
-    50
-  } else {
-    ((time - low) / (high - low) * 100.0).round().to_int_clamped(0, 100)
-  }
 }
