@@ -15,6 +15,13 @@ h1, h2 { overflow-wrap: anywhere }
 .note { white-space: pre-line; overflow-wrap: anywhere }
 dialog.form-dialog { width: 32rem }
 
+/* A comparison's names and figures may be long, so they wrap where they'd be cut off or spill. */
+.outcome { overflow-wrap: anywhere }
+.outcome .button { height: auto; max-width: 100%; white-space: normal }
+.outcome .list > li { flex-wrap: wrap }
+.outcome .list > li > div { flex-basis: 11rem }
+.outcome .list > li > div > * { white-space: normal }
+
 /* Signing in */
 .welcome { min-height: 100dvh; max-width: 58rem; margin-inline: auto; padding: 1.5rem; --gap: 3rem; align-items: center; align-content: center }
 .welcome h1 { font-size: 2.5rem; line-height: 1.1 }

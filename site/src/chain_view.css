@@ -6,7 +6,7 @@
 .hop { flex: 1 0 6rem; display: grid; text-align: center; line-height: 1.75rem }
 .hop strong { border-bottom: 2px solid var(--primary) }
 .next { padding-top: 1rem; border-top: 1px solid var(--border) }
-.next > p { flex: 1 1 16rem; display: grid }
+.next > p { flex: 1 1 16rem; max-width: none; display: grid }
 
 @media (max-width: 40rem) {
   .chain { flex-direction: column; gap: 0 }

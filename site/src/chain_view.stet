@@ -20,7 +20,7 @@ pub view Chain(pair: Comparison, steps: List<Step>, verdict: Verdict) {
 
   (label, tone) = look_of(verdict.badge)
 
-  <div class="card stack">
+  <div class="card stack outcome">
     <div class="row badges">
       <span class="badge {tone}">{label}</span>
       if steps.any(step => step.others.any(other => other.disagrees)) {
@@ -81,7 +81,7 @@ view NextStep(pair: Comparison, advice: Advice) {
 }
 
 view Evidence(step: Step) {
-  <div class="card stack">
+  <div class="card stack outcome">
     <div class="row">
       <h3><a href="/machines/{step.setup.machine_id}">{step.setup.label}</a></h3>
       <StatusBadge status={step.setup.status}/>
@@ -105,10 +105,12 @@ view OtherSetups(step: Step) {
       for other in step.others key other.setup.id {
         <li>
           <div>
-            <a href="/machines/{other.setup.machine_id}">{other.setup.label}</a>
+            <span class="row">
+              <a href="/machines/{other.setup.machine_id}">{other.setup.label}</a>
+              if other.disagrees { <span class="badge warning">"Disagrees"</span> }
+            </span>
             <small>{figures.likely(other.range)}</small>
           </div>
-          if other.disagrees { <span class="badge warning">"Disagrees"</span> }
           <strong>{figures.times(other.ratio)}</strong>
         </li>
       }

@@ -13,7 +13,7 @@
 .dot:is(.below, .above) { border: 2px solid var(--warning); background: none; opacity: 1 }
 .wild { margin-inline: 0 }
 .wild.above { text-align: end }
-.axis { display: flex; justify-content: space-between; gap: 1rem; border-top: 1px solid var(--border) }
+.axis { display: flex; justify-content: space-between; gap: .5rem; border-top: 1px solid var(--border); overflow-wrap: normal }
 .axis > :only-child { margin-inline: auto }
 
 @media (max-width: 40rem) {

@@ -3,7 +3,7 @@ import ../../src/comparisons { Comparison, Suggestion }
 import ./record_link { RecordLink }
 
 pub view Gap(pair: Comparison, suggestions: List<Suggestion>) {
-  <div class="card stack">
+  <div class="card stack outcome">
     <div><span class="badge warning">"Not comparable yet"</span></div>
     <h2>"Nothing links {pair.from} and {pair.to}"</h2>
     <p class="muted">
