@@ -101,6 +101,19 @@ def check_renaming(keeper, author):
     assert not author.send("builds/may_rename", id=1) and rename("first", "v0") == 403
 
 
+# The first two builds have 120,000 timings each on osprey, all of them 10.
+def check_verdicts(keeper):
+    keeper.send("machines/add", name="kestrel", description="As delivered")
+    for setup_id, build, timings in [(2, "first", "10 " * 5), (2, "v1", "20 " * 5), (1, "v2", "10")]:
+        keeper.send("timings/record", setup_id=setup_id, build=build, timings=timings, note="")
+
+    [step], verdict = keeper.send("comparisons/compare", baseline=1, candidate=2)["outcome"]["chain"]
+    assert verdict["badge"] == "no_change" and [it["disagrees"] for it in step["others"]] == [True]
+    _, verdict = keeper.send("comparisons/compare", baseline=1, candidate=3)["outcome"]["chain"]
+    setup, wanted = verdict["advice"]["measure"]
+    assert (setup["label"], wanted) == ("osprey #1", [{"build": "v2", "count": 4}])
+
+
 def seconds_for(keeper, query):
     start = time.monotonic()
     status, result = keeper.post("log/page", query=query)
@@ -152,6 +165,7 @@ def main():
         check_cost_of_queries(keeper)
         check_every_read(keeper)
         check_renaming(keeper, author)
+        check_verdicts(keeper)
 
 
 if __name__ == "__main__":
