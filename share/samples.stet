@@ -15,12 +15,20 @@ pub fn Sample.slowest(self) -> Micros { @values.max() else never }
 
 // One build's samples, under the setups that measured it.
 pub fn by_setup(samples: [Sample], build_id: BuildId) -> Map<SetupId, Sample> {
+  claim every id: SetupId { result.get(id) == sample_on(samples, build_id, id) }
+
   var found = Map<SetupId, Sample>()
-  for sample in samples {
+  for at, sample in samples {
+    invariant every id: SetupId { found.get(id) == sample_on(samples[..at], build_id, id) }
+
     if sample.build_id == build_id { found[sample.setup_id] = sample }
   }
 
   found
+}
+
+pub spec fn sample_on(samples: [Sample], build_id: BuildId, setup_id: SetupId) -> Sample? {
+  samples.filter(it => it.build_id == build_id and it.setup_id == setup_id).last()
 }
 
 // Ratios are only taken of links, and a link can't be made of samples from different setups.

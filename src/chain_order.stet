@@ -13,6 +13,10 @@ pub spec fn is_chain(samples: [Sample], chain: [Link], from: BuildId, to: BuildI
     }
 }
 
+pub spec fn backward(chain: [Link]) -> List<Link> {
+  chain.reversed().map(link => Link { from: link.to, to: link.from })
+}
+
 // Whether no other chain comes before `found`, which is none only if there's no chain at all.
 pub spec fn is_first(
   samples: [Sample],

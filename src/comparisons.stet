@@ -6,6 +6,7 @@ import ../share/values { BuildId, SetupId, TimingId }
 import ./access
 import ./advice { Plan }
 import ./bridges { Bridge }
+import ./chain_order { rests_on }
 import ./chains
 import ./margins { Badge, Range }
 import ./other_setups { Other }
@@ -110,6 +111,21 @@ export query compare(
     every step in steps { is_labeled(db, step) }
   }
 
+  // Faster or Slower needs five timings behind every median, and a range that leaves out ×1.
+  claim if succeeds and result is some(pair) and pair.outcome is :chain(steps, verdict) {
+    is_earned(steps.map(step => step.link), verdict)
+  }
+
+  // Under each link are the first five of its other setups, and the rest are counted.
+  claim if succeeds and result is some(pair) and pair.outcome is :chain(steps, _) {
+    every step in steps { lists_others(all_samples(db, user), step) }
+  }
+
+  // Advice can be taken today, and `advice.settles` shows what taking it does.
+  claim if succeeds and result is some(pair) and pair.outcome is :chain(_, verdict) {
+    advises(db, user, all_samples(db, user), verdict.advice, pair.from_id, pair.to_id)
+  }
+
   // Each suggestion can be taken today, and `bridges.closes_gap` shows that taking it gives a
   // chain.
   claim if succeeds and result is some(pair) and pair.outcome is :gap(offered) {
@@ -154,6 +170,47 @@ spec fn is_labeled(db: State, step: Step) -> Bool {
     and is_called(db, step.link.to.build_id, step.to)
 }
 
+spec fn lists_others(samples: [Sample], step: Step) -> Bool {
+  all = other_setups.of_link(samples, step.link)
+  step.others.size == min(all.size, 5)
+    and step.others.size + step.others_left_out == all.size
+    and every i, shown in step.others {
+      shown.setup.id == all[i].link.from.setup_id and shown.disagrees == all[i].disagrees
+    }
+}
+
+// Whether it's the chain's own badge, and says no more than the timings and the range allow.
+spec fn is_earned(chain: [Link], verdict: Verdict) -> Bool {
+  verdict.badge == margins.badge(margins.estimate(chain))
+    and (verdict.badge is :too_few) == not rests_on(chain, 5)
+    and (verdict.badge is :too_few) == (verdict.range is none)
+    and (if verdict.badge is :faster { verdict.range is some(range) and range.high < 1.0 })
+    and (if verdict.badge is :slower { verdict.range is some(range) and range.low > 1.0 })
+}
+
+// Whether it's the cheapest plan, if the badge calls for one and there's a setup to measure on.
+spec fn advises(
+  db: State,
+  user: User,
+  samples: [Sample],
+  given: Advice,
+  a: BuildId,
+  b: BuildId,
+) -> Bool {
+  goal = advice.goal_for(samples, a, b) else return given is :not_needed
+  plan = advice.cheapest(samples, setups.in_use(db, user), a, b, goal)
+    else return given is :no_machine and every id: SetupId { not setups.can_measure_on(db, id) }
+
+  setups.can_measure_on(db, plan.setup_id) and spells_out(db, given, plan)
+}
+
+spec fn spells_out(db: State, given: Advice, plan: Plan) -> Bool {
+  :measure(setup, wanted) = given else return false
+  setup.id == plan.setup_id and wanted.size == plan.needs.size and every i, need in plan.needs {
+    is_called(db, need.build_id, wanted[i].build) and wanted[i].count == need.count
+  }
+}
+
 spec fn would_bridge(
   db: State,
   samples: [Sample],
@@ -178,14 +235,16 @@ fn name_of(db: State, user: User, id: BuildId) -> Text { access.build(db, user, 
 fn steps_for(db: State, user: User, samples: [Sample], chain: [Link]) -> List<Step> {
   claim if succeeds { result.map(step => step.link) == chain }
   claim if succeeds {
-    every step in result { is_labeled(db, step) }
+    every step in result { is_labeled(db, step) and lists_others(samples, step) }
   }
 
   chain.map(link => step_for(db, user, samples, link))
 }
 
 fn step_for(db: State, user: User, samples: [Sample], link: Link) -> Step {
-  claim if succeeds { result.link == link and is_labeled(db, result) }
+  claim if succeeds {
+    result.link == link and is_labeled(db, result) and lists_others(samples, result)
+  }
 
   others = other_setups.of_link(samples, link)
   shown = others[..min(others.size, max_others)]
@@ -217,6 +276,11 @@ fn verdict_for(
   a: BuildId,
   b: BuildId,
 ) -> Verdict {
+  claim if succeeds { is_earned(chain, result) }
+  claim if succeeds and chains.shortest(samples, a, b) == some(chain) {
+    advises(db, user, samples, result.advice, a, b)
+  }
+
   estimate = margins.estimate(chain)
   badge = margins.badge(estimate)
   next: Advice = match advice.goal(chain, badge) {
@@ -229,6 +293,10 @@ fn verdict_for(
 }
 
 fn advice_for(db: State, user: User, found: Plan?) -> Advice {
+  claim if succeeds {
+    if found is some(plan) { spells_out(db, result, plan) } else { result is :no_machine }
+  }
+
   plan = found else return :no_machine
   :measure(
     setups.shown(db, user, plan.setup_id),

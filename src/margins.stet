@@ -1,6 +1,7 @@
 // How sure a chain's ratio is: its range, its badge, and whether another chain disagrees.
 import ../share/micros
 import ../share/samples { Link, Sample }
+import ./chain_order { backward, rests_on }
 
 // A median needs this many timings to have a margin.
 pub const enough_timings = 5
@@ -30,6 +31,8 @@ data Figure { median: F64, margin: F64 }
 
 // This is none if any median has too few timings.
 pub fn estimate(chain: [Link]) -> Estimate? {
+  claim (result is not none) == rests_on(chain, 5)
+
   if chain.any(link => link.support() < enough_timings) { return none }
   pairs = chain.map(link => (figure_of(link.from), figure_of(link.to)))
   Estimate {
@@ -73,6 +76,10 @@ fn Estimate.is_tight(self) -> Bool {
 }
 
 pub fn badge(found: Estimate?) -> Badge {
+  claim (result is :too_few) == (found is none)
+  claim if result is :faster { found is some(it) and it.range().high < 1.0 }
+  claim if result is :slower { found is some(it) and it.range().low > 1.0 }
+
   known = found else return :too_few
   match (exactly_one.is_above(known), known.is_above(exactly_one)) {
     (true, false) => :faster
@@ -83,6 +90,42 @@ pub fn badge(found: Estimate?) -> Badge {
 
 // Whether both have ranges, and those share no point.
 pub fn disagree(one: Estimate?, other: Estimate?) -> Bool {
+  claim if result {
+    one is some(a)
+      and other is some(b)
+      and (a.range().low > b.range().high or b.range().low > a.range().high)
+  }
+
   (some(a), some(b)) = (one, other) else return false
   a.is_above(b) or b.is_above(a)
+}
+
+// ## Asking the other way round
+
+pub spec fn swapped(said: Badge) -> Badge {
+  match said {
+    :faster => :slower
+    :slower => :faster
+    else => said
+  }
+}
+
+pub proof fn badge_swaps(chain: [Link]) {
+  claim badge(estimate(backward(chain))) == swapped(badge(estimate(chain)))
+
+  readings_swap(chain)
+}
+
+pub proof fn disagreement_stays(a: [Link], b: [Link]) {
+  claim disagree(estimate(backward(a)), estimate(backward(b))) == disagree(estimate(a), estimate(b))
+
+  readings_swap(a)
+  readings_swap(b)
+}
+
+proof fn readings_swap(chain: [Link]) {
+  claim identical(
+    estimate(backward(chain)),
+    estimate(chain).map(it => Estimate { forward: it.backward, backward: it.forward }),
+  )
 }

@@ -6,7 +6,7 @@ fn link_of(from: [Micros], to: [Micros]) -> Link {
   Link { from: sample_of(1, 1, from), to: sample_of(2, 1, to) }
 }
 
-fn backward(chain: [Link]) -> List<Link> { chain.reversed().map(link => link.reversed()) }
+fn turned(chain: [Link]) -> List<Link> { chain.reversed().map(link => link.reversed()) }
 
 fn ends(chain: [Link]) -> Text {
   range = (estimate(chain) else return "none").range()
@@ -44,7 +44,7 @@ test "an exact edge is settled alike in both directions" {
   for time in 1..=2000 {
     (from, to) = (Micros.units(1000 * time), Micros.units(1001 * time))
     chain = [link_of(List.filled(5, from), List.filled(5, to))]
-    expect (badge(estimate(chain)), badge(estimate(backward(chain)))) is (:slower, :faster)
+    expect (badge(estimate(chain)), badge(estimate(turned(chain)))) is (:slower, :faster)
       | (:no_change, :no_change)
   }
 }
