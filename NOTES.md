@@ -81,6 +81,6 @@ How sure a comparison is:
 - If any disagrees, "Another setup disagrees" stands beside the badge. That changes neither the badge nor the range.
 - "Too few timings" and "Too close to call" come with advice. The goal is five timings for the former, and for the latter twice the count behind the chain's thinnest median.
 - Of the setups that can be measured on today, the advice names the one that needs the fewest new timings to bring both compared builds up to the goal, and the newer on a tie. It says how many each needs, with the older build first, and leaves out one that needs none. If no machine is in use, it says so.
-- Each build in the advice leads to the form, with that build and setup selected. A save leads back to the comparison, whose advice is worked out afresh.
+- Each build in the advice leads to the form, with that build and setup selected. A save leads back to the comparison, whose advice is worked out afresh. A count over 200 takes several saves.
 - A link's dot plot has its ends labeled in µs, or its one value if they're the same. A wild timing is drawn as a ring beyond the end, and named below its build's dots. It still counts.
 - To tell what's wild, take the distance from the median of all the link's timings that takes in three quarters of them, half of each build's, and one that differs from that median. A wild timing is over three times as far.

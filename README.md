@@ -2,11 +2,13 @@
 
 A speed test log for a trading firm's lab. Developers type in how many microseconds each build takes, and a keeper starts a new setup whenever a machine changes. Two builds are compared on a setup that measured both, or by chaining ratios through builds measured in common. The app shows the chain, or suggests a measurement that would bridge the gap. NOTES.md has the rules.
 
+A comparison also says how sure it is. With five timings behind each median it gives a likely range, and it only says Faster or Slower if that leaves out ×1. It points out other setups that disagree, and says what to measure if there are too few timings or it's too close to call. The range is a rule of thumb, which can't see noise that's rounded away or drift between days. In a simulation with 2% noise and five runs each, it still calls identical builds different about one time in 20.
+
     ADMIN_EMAIL=you@example.com ADMIN_PASSWORD=choose-a-password stet run --watch
 
 Open http://127.0.0.1:8081, and sign in with those as the first keeper. Then add a machine, and invite the developers under People. `stet run` prints each invitation in place of mailing it. It needs Node 22.15 or later, and the tests need Chromium and Python 3 too. Any keeper can demote or disable another, which withdraws each invitation of theirs that hasn't been accepted. Invitations from before the app began saving their senders have no known sender, so they stay. A keeper can withdraw one under People, and one that's sent again belongs to whoever sent it.
 
-Start reading at src/state.stet, which has the data and its rules, and src/chains.stet, which has the search. src/chain_order.stet says which chain it has to find. The page is in site/, and share/ has what both sides use.
+Start reading at src/state.stet, which has the data and its rules, and src/chains.stet, which has the search. src/chain_order.stet says which chain it has to find, and src/margins.stet how sure that is. The page is in site/, and share/ has what both sides use.
 
 ## What's proved, and what's tested
 Proved for every mutation, and checked again at run time (src/state.stet):
@@ -39,6 +41,13 @@ Proved of each answer to a comparison, starting from the saved rows (src/compari
 - A gap gets one to three suggestions if any machine with a setup is in use. Each is on such a machine's latest setup.
 - Taking a suggestion gives a chain no longer than it promised, if nothing is withdrawn meanwhile (src/bridges.stet). That's for its builds by id. The form sends a name, and that this leads to the same build is only tested, and needs it not to be renamed.
 
+Proved of how sure it is (src/margins.stet, src/other_setups.stet and src/advice.stet):
+- The badge is Too few timings, with no range, just if some median has fewer than five. It's only Faster if the range ends below ×1, and only Slower if it starts above. Working out the range, and that Faster, Slower or No change is said whenever it fits, are only tested.
+- Swapping the builds swaps Faster and Slower, and changes no other badge, disagreement or advice, even at an edge that floating point has to settle.
+- A link's other setups are just those that measured both its builds, with the marked ones first and then the newest. The first five are sent, and the rest are counted. One is only marked if it and the link have ranges that share no point. That each such setup is marked, and the ratios and ranges in the list, are only tested.
+- There's advice just for Too few timings and Too close to call, and it says that no machine is in use only if no setup can be measured on. Otherwise it's for the setup in use that needs the fewest timings to reach the goal, the newer on a tie, and has each build's count there.
+- Taking the advice, with nothing else changed, makes that setup the only link, with at least five timings behind each median. As with a suggestion, that's for its builds by id.
+
 Where the proofs stop:
 - They take Stet's store and its sign-in on trust. Apart from the search's, they say nothing of a call that panics. None says anything of a call that runs out of memory or time.
 - The rules are about this release's changes. Of older rows, a start only checks that each setup's machine exists, and each timing's setup and build, and that no two names differ only in case.
@@ -46,14 +55,14 @@ Where the proofs stop:
 
 Only tested:
 - The form sends the setup that's selected, and keeps it through Back, Forward and a reload.
-- Everything that the page shows, including a setup's label and status, the builds that a field offers, and the log's search and filters.
+- Everything that the page shows, including a setup's label and status, the builds that a field offers, the log's search and filters, which timings a plot calls wild, and that a comparison fits a phone.
 - Every read of the lab answers with 240,000 timings that have the longest notes, and no query of the log takes much longer than a plain one (test/large_lab.py).
 - A keeper who has sent 100,000 invitations, which is all that the store takes from one person in a day, can still be disabled (slow/many_invitations.py, which the gate doesn't run). They're withdrawn in one change, so several times as many wouldn't fit in its memory, and it would be refused.
 - A free name is accepted, a withdrawn invitation frees its name, and a keeper who's added at a start gets the first free one.
 - Data from before people's names had to differ opens, and the new rules apply to its withdrawals and timings (src/upgrade.tests).
-- A comparison of two known builds gets an answer, and valid changes to machines, setups and builds are accepted. Generated histories are checked against a plain model (src/histories.tests).
+- A comparison of two known builds gets an answer, and valid changes to machines, setups and builds are accepted. Generated histories are checked against a plain model, which has the ranges, badges, other setups and advice too (src/histories.tests).
 - A suggestion's chain is no shorter than promised, it has no needless measurement, and the best ones are those offered.
-- Dividing medians and multiplying the ratios, which is in floating point. A difference that's exactly halfway, such as 0.05%, may be rounded either way.
+- Dividing medians, multiplying the ratios and working out margins, which is in floating point. A difference that's exactly halfway, such as 0.05%, may be rounded either way.
 - Who may see what, and the accounts. A scene is played with and without a secret, to see that outsiders learn nothing of timings, nor developers of email addresses.
 - Calls at the same time, and crashes. The races try a sample of the orders that tasks can run in.
 
