@@ -1,7 +1,7 @@
 # Notes
 
 ## Open questions
-None.
+- Which time should the list show for a build that several setups have measured? The ticket speaks of one typical time and one machine, but a median across setups would mix timings that SPEC.md keeps apart. So a build's screen has a time for each setup, and the list shows the one from the newest setup, and names it. The setup with the most timings would be steadier, but could be long out of date.
 
 ## Rules that always hold
 Who may do what:
@@ -39,6 +39,11 @@ Comparisons:
 - Advice can be taken today, and taking it, with nothing else changed, makes that setup the comparison's only link, with at least five timings behind each median.
 - Withdrawn timings count in no margin, range, list of other setups or advice.
 
+Typical times:
+- A typical time is the median of one build's timings on one setup. Setups are never pooled, even those of one machine, and a time is always shown with its setup's name.
+- A withdrawn timing counts in no typical time, nor in the count, fastest or slowest beside it, and counts again once it's restored.
+- The list of builds never shows a time for a build that the build's own screen doesn't show.
+
 ## Other rules
 - There may be several keepers. They also manage the accounts, and there's no role above theirs.
 - People's names follow the rule for builds' names below: case and spacing make no difference, and one that's all spacing is refused. A withdrawn invitation frees its name.
@@ -66,6 +71,13 @@ Comparisons:
 - Cancel or Escape closes a form's dialog and drops what was typed. A click outside it does nothing.
 - Until two builds are chosen, the newest is compared with the one before it.
 - Up to three measurements are suggested: single ones first, and then those that give a shorter chain. On a setup that neither build is chained to, the suggestion is to measure both.
+
+How long a build takes:
+- A build's screen has a typical time for each setup where it has a timing that counts, with the newest setup first. Everyone's timings count, and so do those on a replaced setup or a retired machine.
+- Each says how many timings it rests on, gives the fastest and the slowest unless they're the same, and links to its machine.
+- The list's "Typical time" is the first of those: the one from the setup that was started last, on whatever machine, in use or not. It says how many other setups have one.
+- That column can't be sorted, since that would rank timings from different setups, and the list's search doesn't look in it.
+- A build with no timing that counts says "Not measured yet" in both places.
 
 How sure a comparison is:
 - A median of n timings has a margin once n is five or more. Sort them, and drop n/4, rounded down, from each end. The margin is 3 × (largest left − smallest left) ÷ median ÷ √n.
