@@ -64,6 +64,10 @@ pub fn may_rename(db: State, user: User, user_id: Str, rank: Int, id: BuildId) -
 // A copy of every timing may not fit in a request's memory, so they're read one at a time.
 pub fn timing_ids(db: State, user: User) -> List<TimingId> { db.timings_for(user).all().keys() }
 
+pub fn timings_of(db: State, user: User, id: BuildId) -> List<TimingId> {
+  db.timings_for(user).all_with_key(it => it.build, id).keys()
+}
+
 pub fn timing(db: State, user: User, id: TimingId) -> Timing {
   db.timings_for(user).get(id) else fail calls.not_found("There's no such timing.")
 }

@@ -52,7 +52,7 @@ const not_for_visitors = """
 const not_for_developers = """
   /_calls/* except /_calls/account/* /_calls/reset/* /_calls/session /_calls/sign_out
   /_calls/machines/list /_calls/machines/one /_calls/builds/* /_calls/timings/* /_calls/log/*
-  /_calls/comparisons/*
+  /_calls/comparisons/* /_calls/typical_times/*
   """
 
 // This is called for each of two users, on one server.

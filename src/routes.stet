@@ -12,6 +12,7 @@ import ./reset
 import ./setups
 import ./state { database }
 import ./timings
+import ./typical_times
 
 // To keep one user from filling the server, add `calls_per_tenant` (`stet doc OVERLOAD`).
 pub fn config() -> http.Config {
@@ -34,6 +35,7 @@ pub fn add(edit router: backend.Router) {
   reset.add_routes(edit router)
   setups.add_routes(edit router)
   timings.add_routes(edit router)
+  typical_times.add_routes(edit router)
   backend.add_sign_out(edit router, database)
   router.background(() => account_mail.send_codes(database))
   router.background(() => account_mail.send_links(database))

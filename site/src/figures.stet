@@ -18,6 +18,8 @@ pub fn likely(range: Range?) -> Text {
   "Likely between {times(low)} and {times(high)}"
 }
 
+pub const not_measured = "Not measured yet"
+
 // Writes a time exactly, without the zeros at the end of its decimals.
 pub fn time<D: Decimal>(value: D) -> Text {
   var digits = value.text()
