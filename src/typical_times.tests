@@ -26,6 +26,9 @@ fn set_withdrawn(person: TestClient, id: Int, is_withdrawn: Bool) {
 // Each setup on a build's screen, its time, and what that rests on.
 fn shown(tab: BrowserTab) -> List<Text> { tab.texts(css(".typical :is(a, strong, p), .empty")) }
 
+// Each build in the list, its time, and where that's from.
+fn listed(tab: BrowserTab) -> List<Text> { tab.texts(css("td .build, .headline > *")) }
+
 test "case 1: a build's screen has its median, count, fastest, slowest and machine" with test_tabs {
   play(() => {
     (_, ann, osprey) = fresh_lab()
@@ -34,6 +37,7 @@ test "case 1: a build's screen has its median, count, fastest, slowest and machi
     expect shown(screen) == ["osprey #1", "100 µs", "From 5 timings, 98 µs to 102 µs"]
     screen.click("osprey #1")
     expect screen.texts(css("h1")) == ["osprey"]
+    expect listed(ann.open_tab("/builds")) == ["v1", "100 µs", "on osprey #1"]
   })
 }
 
@@ -43,6 +47,7 @@ test "case 2: halfway between two timings is exact" with test_tabs {
     measure(ann, osprey, "v1", "10 10.001")
     expect shown(ann.open_tab("/builds/1"))
       == ["osprey #1", "10.0005 µs", "From 2 timings, 10 µs to 10.001 µs"]
+    expect listed(ann.open_tab("/builds")) == ["v1", "10.0005 µs", "on osprey #1"]
   })
 }
 
@@ -52,15 +57,16 @@ test "case 3: everyone's timings count, except while they're withdrawn" with tes
     measure(ann, osprey, "v1", "12 13")
     measure(bo, osprey, "v1", "500")
     reader = each(copy ann, copy bo)
-    screen = reader.open_tab("/builds/1")
+    (screen, table) = (reader.open_tab("/builds/1"), reader.open_tab("/builds"))
     all_three: List<Text> = ["osprey #1", "13 µs", "From 3 timings, 12 µs to 500 µs"]
-    expect shown(screen) == all_three
+    expect shown(screen) == all_three and listed(table)[1] == "13 µs"
 
     set_withdrawn(bo, 3, true)
     expect shown(screen) == ["osprey #1", "12.5 µs", "From 2 timings, 12 µs to 13 µs"]
+    expect listed(table)[1] == "12.5 µs"
 
     set_withdrawn(bo, 3, false)
-    expect shown(screen) == all_three
+    expect shown(screen) == all_three and listed(table)[1] == "13 µs"
   })
 }
 
@@ -68,15 +74,31 @@ test "case 4: a build with no timing that counts isn't measured yet" with test_t
   play(() => {
     (keeper, ann, osprey) = fresh_lab()
     _ = add_build(ann, "v1")
-    screen = ann.open_tab("/builds/1")
-    expect shown(screen) == ["Not measured yet"]
+    (screen, table) = (ann.open_tab("/builds/1"), ann.open_tab("/builds"))
+    expect shown(screen) == ["Not measured yet"] and listed(table) == ["v1", "Not measured yet"]
 
     measure(ann, osprey, "v1", "7.250")
     scenarios.wait(5s)
     expect shown(screen) == ["osprey #1", "7.25 µs", "From 1 timing"]
+    expect listed(table)[1] == "7.25 µs"
 
     set_withdrawn(keeper, 1, true)
-    expect shown(screen) == ["Not measured yet"]
+    expect shown(screen) == ["Not measured yet"] and listed(table) == ["v1", "Not measured yet"]
+  })
+}
+
+test "case 5: the list has the newest build first, and a comparison is as it was" with test_tabs {
+  play(() => {
+    (_, ann, osprey) = fresh_lab()
+    measure(ann, osprey, "v1", "98 99 100 101 102")
+    measure(ann, osprey, "v2", "108 109 110 111 500")
+    _ = add_build(ann, "v3")
+    tab = ann.open_tab("/builds")
+    expect listed(tab)
+      == ["v3", "Not measured yet", "v2", "110 µs", "on osprey #1", "v1", "100 µs", "on osprey #1"]
+    tab.visit("/?baseline=1&candidate=2")
+    expect tab.texts(css(".badges .badge, .verdict, .range"))
+      == ["Slower", "v2 takes 10.0% more time than v1", "Likely between ×1.062 and ×1.140"]
   })
 }
 
@@ -89,6 +111,7 @@ test "case 6: a renamed and retired machine's timings still count" with test_tab
     screen = ann.open_tab("/builds/1")
     expect shown(screen) == ["heron #1", "100 µs", "From 5 timings, 98 µs to 102 µs"]
     expect screen.is_visible("Retired")
+    expect listed(ann.open_tab("/builds")) == ["v1", "100 µs", "on heron #1"]
   })
 }
 
@@ -96,10 +119,11 @@ test "case 7: a visitor is asked to sign in, and gets no figure" with test_tabs 
   play(() => {
     (_, ann, osprey) = fresh_lab()
     measure(ann, osprey, "v1", "102 98 100 101 99")
-    tab = anonymous().open_tab("/builds/1")
+    tab = anonymous().open_tab(each("/builds/1", "/builds"))
     expect tab.is_visible("Password") and not tab.screen().contains("µs")
     expect anonymous().send(Server.typical_times.of_build(BuildId(1))) fails e
       and e.kind is :signed_out
+    expect anonymous().send(Server.typical_times.list()) fails e and e.kind is :signed_out
   })
 }
 
@@ -113,6 +137,9 @@ test "case 8: the largest time fits a phone, even with the longest names" with t
     expect shown(tab)[1..]
       == ["999999999.9985 µs", "From 2 timings, 999999999.998 µs to 999999999.999 µs"]
     expect not tab.overflows_horizontally(css("html, .card"))
+    tab.visit("/builds")
+    expect listed(tab)[1] == "999999999.9985 µs"
+    expect not tab.overflows_horizontally(css("html, .headline"))
   })
 }
 
@@ -133,16 +160,41 @@ test "each setup has its own time, even on one machine, and the newest is first"
     measure(ann, kestrel, "v1", "10 11")
     measure(ann, second, "v1", "50")
     measure(ann, first, "v1", "100 101 102")
-    screen = ann.open_tab("/builds/1")
+    (screen, table) = (ann.open_tab("/builds/1"), ann.open_tab("/builds"))
     on_others: List<Text> = [
       "kestrel #1", "10.5 µs", "From 2 timings, 10 µs to 11 µs",
       "osprey #1", "101 µs", "From 3 timings, 100 µs to 102 µs",
     ]
     expect shown(screen) == ["osprey #2", "50 µs", "From 1 timing"] + on_others
+    expect listed(table) == ["v1", "50 µs", "on osprey #2, newest of 3 setups"]
 
     set_withdrawn(ann, 3, true)
     expect shown(screen) == on_others
+    expect listed(table) == ["v1", "10.5 µs", "on kestrel #1, newest of 2 setups"]
     screen.click("kestrel #1")
     expect screen.texts(css("h1")) == ["kestrel"]
+  })
+}
+
+test "the list is sorted, searched and filtered by all but its times" with test_tabs {
+  play(() => {
+    (keeper, ann, osprey) = fresh_lab()
+    measure(ann, osprey, "v1", "777")
+    measure(keeper, osprey, "v2", "888")
+    tab = ann.open_tab("/builds")
+    expect tab.texts(css("th")) == ["Build", "Typical time", "What changed", "Added by", "Added"]
+    expect tab.texts(css("th button")) == ["Build", "Added by", "Added"]
+    tab.click(css("th button", text: "Build"))
+    expect tab.texts(css("td .build")) == ["v1", "v2"]
+    for (typed, count) in [("v2", 1), ("ann", 1), ("777", 0), ("osprey", 0)] {
+      tab.type(css("input[type=search]"), typed)
+      scenarios.wait(1s)
+      expect tab.count(css("td .build")) == count
+    }
+
+    tab.reload()
+    tab.click(css("button:not(th *)", text: "Added by"))
+    tab.click(css("[role=option], [role=menuitemcheckbox], label", showing: "Ann"))
+    expect tab.texts(css("td .build")) == ["v1"]
   })
 }
