@@ -11,6 +11,7 @@ import ./machines
 import ./main { play }
 import ./margins { Badge, Range }
 import ./timings
+import ./typical_times
 
 const build_count = 5
 
@@ -18,7 +19,8 @@ data Run { setup_id: SetupId, build: Int, micros: Micros, counts: Bool = true }
 data Bench { id: MachineId, setup_id: SetupId, is_retired: Bool = false }
 data Model { benches: List<Bench> = [], setup_ids: List<SetupId> = [], runs: List<Run> = [] }
 
-test "after any history, each comparison agrees with a plain model" (seed: u32) with scenarios {
+test "after any history, comparisons and typical times agree with a plain model" (seed: u32)
+    with scenarios {
   play(() => {
     keeper = signed_in("keeper")
     var model = empty_lab(keeper), rng = random.new(seed)
@@ -32,6 +34,7 @@ test "after any history, each comparison agrees with a plain model" (seed: u32) 
       kill()
       start([])
       check_comparisons(keeper, model)
+      check_typical_times(keeper, model)
     }
 
     for to in 2..=build_count { take_advice(keeper, edit model, to - 1, to) }
@@ -273,5 +276,25 @@ fn check_verdict(runs: [Run], in_use: [SetupId], steps: [Step], verdict: Verdict
     }
     :no_machine => { expect in_use.is_empty() }
     :not_needed => panic("there's no advice")
+  }
+}
+
+// ## How long a build takes
+
+fn check_typical_times(keeper: TestClient, model: Model) {
+  (runs, rows) = (model.runs.filter(run => run.counts), keeper.send(Server.typical_times.list()))
+  expect rows.map(row => row.build.name) == List.filled_by(build_count, i => "v{build_count - i}")
+  for row in rows {
+    times = keeper.send(Server.typical_times.of_build(row.build.id))
+    expect times.map(it => it.setup.id)
+      == model.setup_ids.reversed().filter(id => not values_of(runs, id, row.build.name).is_empty())
+    for typical in times {
+      sorted = values_of(runs, typical.setup.id, row.build.name).sorted()
+      expect F64(typical.median).is_near(middle(sorted), 1e-9) and typical.count == sorted.size
+      expect typical.fastest == sorted.first() and typical.slowest == sorted.last()
+    }
+
+    expect row.headline.map(it => (it.median, copy it.setup, it.setup_count))
+      == times.first().map(it => (it.median, copy it.setup.label, Int(times.size)))
   }
 }

@@ -16,6 +16,7 @@ KEEPER = {"email": "keeper@example.com", "password": "a-password"}
 # Their notes alone are more than the 256 MiB that a request may use.
 BATCHES = 1200
 LONGEST_NOTE = "".join(chr(0x1F300 + i) for i in range(300))
+BUILDS = 2000
 
 
 class Person:
@@ -88,6 +89,8 @@ def check_every_read(keeper):
     assert len(keeper.send("machines/list")) == 1
     assert keeper.send("builds/one", id=1)["name"] == "v0"
     assert keeper.send("machines/one", id=1)["name"] == "osprey"
+    assert [it["count"] for it in keeper.send("typical_times/of_build", id=1)] == [count // 2]
+    assert len(keeper.send("typical_times/list")) == 3
 
 
 # The keeper's timing is the last of the build's, so all the others are read first.
@@ -112,6 +115,21 @@ def check_verdicts(keeper):
     _, verdict = keeper.send("comparisons/compare", baseline=1, candidate=3)["outcome"]["chain"]
     setup, wanted = verdict["advice"]["measure"]
     assert (setup["label"], wanted) == ("osprey #1", [{"build": "v2", "count": 4}])
+
+
+# Each new build gets one timing on osprey, and another on kestrel, which is newer.
+def check_many_builds(keeper):
+    for n in range(1, BUILDS + 1):
+        for setup_id, timings in [(2, f"{n}"), (1, "0.5")]:
+            keeper.send("timings/record", setup_id=setup_id, build=f"b{n}", timings=timings, note="")
+
+    limit = 0.5 + 10 * seconds_for(keeper, {})
+    start = time.monotonic()
+    rows, times = keeper.send("typical_times/list"), keeper.send("typical_times/of_build", id=2)
+    seconds = time.monotonic() - start
+    assert seconds < limit, f"the typical times took {seconds:.1f} s"
+    assert [float(row["headline"]["median"]) for row in rows[:BUILDS]] == [*range(BUILDS, 0, -1)]
+    assert [(float(it["median"]), it["count"]) for it in times] == [(20, 5), (10, BATCHES * 100)]
 
 
 def seconds_for(keeper, query):
@@ -166,6 +184,7 @@ def main():
         check_every_read(keeper)
         check_renaming(keeper, author)
         check_verdicts(keeper)
+        check_many_builds(keeper)
 
 
 if __name__ == "__main__":
