@@ -65,7 +65,16 @@ pub fn may_rename(db: State, user: User, user_id: Str, rank: Int, id: BuildId) -
 pub fn timing_ids(db: State, user: User) -> List<TimingId> { db.timings_for(user).all().keys() }
 
 pub fn timings_of(db: State, user: User, id: BuildId) -> List<TimingId> {
-  db.timings_for(user).all_with_key(it => it.build, id).keys()
+  claim result == db.saved_timings().filter(((_, it)) => it.build_id == id).map(((key, _)) => key)
+
+  found = db.timings_for(user).all_with_key(it => it.build, id).keys()
+  spec own = db.saved_timings().filter(((_, it)) => it.build_id == id).map(((key, _)) => key)
+  prove every key in found { own.has(key) }
+  prove every key in own { found.has(key) }
+  prove own.strictly_sorted((a, b) => a < b)
+  prove found.strictly_sorted((a, b) => a < b)
+  proof same_members_sorted(found, own, (a, b) => a < b)
+  found
 }
 
 pub fn timing(db: State, user: User, id: TimingId) -> Timing {

@@ -36,7 +36,11 @@ const max_suggestions = 3
 const max_others = 5
 
 // The values of the timings that count for one build on one setup.
-spec fn counted(log: [(TimingId, Timing)], setup_id: SetupId, build_id: BuildId) -> List<Micros> {
+pub spec fn counted(
+  log: [(TimingId, Timing)],
+  setup_id: SetupId,
+  build_id: BuildId,
+) -> List<Micros> {
   log
     .filter(
       ((_, it)) => it.setup_id == setup_id and it.build_id == build_id and it.withdrawn_by is none

@@ -25,7 +25,9 @@ view BuildsScreen() at "/builds" in Shell {
   <header>
     <hgroup>
       <h1>"Builds"</h1>
-      <p>"Open one to see where it has been measured. Times are only comparable within one setup."</p>
+      <p>
+        "Open one to see where it has been measured. Times are only comparable within one setup."
+      </p>
     </hgroup>
     <button class="primary" on.click={@is_adding = true}>
       <Icon name={icons.plus}/>"Add a build"
