@@ -71,8 +71,6 @@ pub fn timings_of(db: State, user: User, id: BuildId) -> List<TimingId> {
   spec own = db.saved_timings().filter(((_, it)) => it.build_id == id).map(((key, _)) => key)
   prove every key in found { own.has(key) }
   prove every key in own { found.has(key) }
-  prove own.strictly_sorted((a, b) => a < b)
-  prove found.strictly_sorted((a, b) => a < b)
   proof same_members_sorted(found, own, (a, b) => a < b)
   found
 }

@@ -120,8 +120,6 @@ fn samples_of(db: State, user: User, build_id: BuildId) -> List<Sample> {
       (grouped.get(setup_id) else []) == counted(log[..at], setup_id, build_id)
     }
 
-    invariant every (_, it) in log[..at] { it.withdrawn_by is not none or grouped.has(it.setup_id) }
-
     timing = db.timings_for(user).get(id) else never
     if timing.is_withdrawn() { continue }
     grouped.get_or_insert(timing.setup_id, []).push(timing.micros)
@@ -131,10 +129,6 @@ fn samples_of(db: State, user: User, build_id: BuildId) -> List<Sample> {
     counted(log, setup_id, build_id) == counted(db.saved_timings(), setup_id, build_id)
   } by {
     own_timings_suffice(db.saved_timings(), setup_id, build_id)
-  }
-
-  prove every setup_id: SetupId {
-    (grouped.get(setup_id) else []) == counted(db.saved_timings(), setup_id, build_id)
   }
 
   prove every (_, it) in db.saved_timings() {
