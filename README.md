@@ -4,6 +4,8 @@ A speed test log for a trading firm's lab. Developers type in how many microseco
 
 A comparison also says how sure it is. With five timings behind each median it gives a likely range, and it only says Faster or Slower if that leaves out ×1. It points out other setups that disagree, and says what to measure if there are too few timings or it's too close to call. The range is a rule of thumb, which can't see noise that's rounded away or drift between days. In a simulation with 2% noise and five runs each, it still calls identical builds different about one time in 20.
 
+A build's screen shows how long it takes: its median on each setup that measured it. The list of builds shows the one from the newest of those setups, and names it.
+
     ADMIN_EMAIL=you@example.com ADMIN_PASSWORD=choose-a-password stet run --watch
 
 Open http://127.0.0.1:8081, and sign in with those as the first keeper. Then add a machine, and invite the developers under People. `stet run` prints each invitation in place of mailing it. It needs Node 22.15 or later, and the tests need Chromium and Python 3 too. Any keeper can demote or disable another, which withdraws each invitation of theirs that hasn't been accepted. Invitations from before the app began saving their senders have no known sender, so they stay. A keeper can withdraw one under People, and one that's sent again belongs to whoever sent it.
@@ -48,6 +50,11 @@ Proved of how sure it is (src/margins.stet, src/other_setups.stet and src/advice
 - There's advice just for Too few timings and Too close to call, and it says that no machine is in use only if no setup can be measured on. Otherwise it's for the setup in use that needs the fewest timings to reach the goal, the newer on a tie, and has each build's count there.
 - Taking the advice, with nothing else changed, makes that setup the only link, with at least five timings behind each median. As with a suggestion, that's for its builds by id.
 
+Proved of each answer about how long a build takes (src/typical_times.stet):
+- A build has one typical time for each setup where it has a timing that isn't withdrawn, and no other, with the newest setup first.
+- Its median, count, fastest and slowest are of exactly that build's timings on that setup that aren't withdrawn. So a restored one counts again, and setups are never pooled.
+- A build's time in the list is the first of those, under the same setup's name, and it has none just if there are none. That the list has every build, and that both get an answer, are only tested.
+
 Where the proofs stop:
 - They take Stet's store and its sign-in on trust. Apart from the search's, they say nothing of a call that panics. None says anything of a call that runs out of memory or time.
 - The rules are about this release's changes. Of older rows, a start only checks that each setup's machine exists, and each timing's setup and build, and that no two names differ only in case.
@@ -55,19 +62,19 @@ Where the proofs stop:
 
 Only tested:
 - The form sends the setup that's selected, and keeps it through Back, Forward and a reload.
-- Everything that the page shows, including a setup's label and status, the builds that a field offers, the log's search and filters, which timings a plot calls wild, and that a comparison fits a phone.
-- Every read of the lab answers with 240,000 timings that have the longest notes, and no query of the log takes much longer than a plain one (test/large_lab.py).
+- Everything that the page shows, including a setup's label and status, the builds that a field offers, the log's search and filters, which timings a plot calls wild, and that a comparison, a build's screen and the list of builds fit a phone.
+- Every read of the lab answers with 240,000 timings that have the longest notes, and no query of the log takes much longer than a plain one (test/large_lab.py). The typical times are also timed there, with 2,000 builds.
 - A keeper who has sent 100,000 invitations, which is all that the store takes from one person in a day, can still be disabled (slow/many_invitations.py, which the gate doesn't run). They're withdrawn in one change, so several times as many wouldn't fit in its memory, and it would be refused.
 - A free name is accepted, a withdrawn invitation frees its name, and a keeper who's added at a start gets the first free one.
 - Data from before people's names had to differ opens, and the new rules apply to its withdrawals and timings (src/upgrade.tests).
-- A comparison of two known builds gets an answer, and valid changes to machines, setups and builds are accepted. Generated histories are checked against a plain model, which has the ranges, badges, other setups and advice too (src/histories.tests).
+- A comparison of two known builds gets an answer, and valid changes to machines, setups and builds are accepted. Generated histories are checked against a plain model, which has the ranges, badges, other setups, advice and typical times too (src/histories.tests).
 - A suggestion's chain is no shorter than promised, it has no needless measurement, and the best ones are those offered.
 - Dividing medians, multiplying the ratios and working out margins, which is in floating point. A difference that's exactly halfway, such as 0.05%, may be rounded either way.
 - Who may see what, and the accounts. A scene is played with and without a secret, to see that outsiders learn nothing of timings, nor developers of email addresses.
 - Calls at the same time, and crashes. The races try a sample of the orders that tasks can run in.
 
 ## The page's parts
-It uses Stet's look, data tables, combobox, dialogs, menus, toasts, tooltips and icons. The chain and the dot plots are drawn by hand, since there's no part for charts. They fit the screen, so zoomable is left out. So are tabs, as each screen has an address, and shortcuts and MultiSelect, as there are few commands and each field takes one choice.
+It uses Stet's look, data tables, combobox, dialogs, menus, toasts, tooltips and icons. The chain and the dot plots are drawn by hand, since there's no part for charts. A build's typical times are cards and not a data table, since most builds have only a few, and they mustn't be ranked. They all fit the screen, so zoomable is left out. So are tabs, as each screen has an address, and shortcuts and MultiSelect, as there are few commands and each field takes one choice.
 
 ## Putting it online
 For a hosting service, run `stet release --verify --target x86_64-linux-gnu` and then `stet deploy docker`, which adds a Dockerfile and out/backup. Ship everything in out/, and give it these settings. `stet doc DEPLOY BACKUPS` has the rest.
