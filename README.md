@@ -13,55 +13,58 @@ Open http://127.0.0.1:8081, and sign in with those as the first keeper. Then add
 Start reading at src/state.stet, which has the data and its rules, and src/chains.stet, which has the search. src/chain_order.stet says which chain it has to find, and src/margins.stet how sure that is. The page is in site/, and share/ has what both sides use.
 
 ## What's proved, and what's tested
-Proved for every mutation, and checked again at run time (src/state.stet):
+Proved of every change that a person can make, and checked again at run time (src/state.stet):
 - Only a keeper starts a setup or changes a machine.
 - A setup is never erased, and only its description changes. A new one gets its machine's next number, and a retired machine gets none.
 - A saved timing is never erased, and its setup, build, value and author never change. Its setup and its build exist.
 - Nobody adds a timing, a build or a setup under someone else's account, and a withdrawal names the account that made it.
-- Only its author or a keeper changes a timing or a build.
+- Only its author or a keeper withdraws or restores a timing, or edits a build.
 - Only a keeper restores a timing that someone other than its author withdrew, and withdrawing a timing again changes nothing.
-- Only a keeper renames a build that someone other than its author has a timing for, withdrawn or not.
+- Only a keeper renames a build once someone other than its author has recorded a timing for it, withdrawn or not.
 - A later setup or build gets a higher id, which is how the search tells that it's newer.
 - A person, a machine or a build is never given another's name, or one that's all spacing. That doesn't cover accounts that an earlier release let share a name, which keep it. What counts as spacing, and which spellings are one name, is only tested.
 
 Proved of recording (src/timings.stet):
-- One timing is saved for each value, on the setup that the request selected, for a build of the name that it gave. Reading the typed values is only tested.
+- One timing is saved for each value, on the setup that the form sent, for a build of the name that it sent. Reading the typed values is only tested.
 - Readable values for a setup that exists aren't refused, unless the build's name is all spacing, or several builds from an earlier release have it.
 - Its author or a keeper can withdraw a timing. A keeper can restore it, and so can an author who withdrew it themselves. That changes no other timing.
 
 Proved of invitations (src/people.stet):
 - An invitation is saved with the keeper who sent it last.
-- Disabling someone, or making them a developer, goes through every invitation of theirs, and has Stet's accounts withdraw each one that they report as open. It withdraws nobody else's. That this ends the link for good is only tested.
+- Disabling someone, or making them a developer, withdraws each open invitation that's saved as theirs. That step withdraws nobody else's. That the mailed link then never works is only tested.
 
-Proved of each answer to a comparison, starting from the saved rows (src/comparisons.stet):
+Proved of each answer to a comparison (src/comparisons.stet). A link is two builds measured on one setup, a chain is a run of links, and a gap is when no chain joins the builds:
 - It uses exactly the timings that aren't withdrawn, each under its own setup and build.
-- A build's figure on a setup is the median of those timings (share/micros.stet).
-- Its chain joins the two builds that were asked for. Each link has its two medians from one setup, and comes with that setup's id and its builds' names.
+- The function that takes a median gets it right (share/micros.stet). That the percentage, the ratios and the ranges are worked out from those medians is only tested.
+- Its chain joins the two builds that were asked for. Each link's timings are all from one setup, and come with that setup's id and the builds' names.
 - No other chain comes before it in NOTES.md's order, so it's a shortest one and ties fall as they should. It reports a gap only if there's no chain.
 - Asking the other way round gives the same chain, backward.
 - The search always ends, and never panics, given enough memory.
 - A gap gets one to three suggestions if any machine with a setup is in use. Each is on such a machine's latest setup.
-- Taking a suggestion gives a chain no longer than it promised, if nothing is withdrawn meanwhile (src/bridges.stet). That's for its builds by id. The form sends a name, and that this leads to the same build is only tested, and needs it not to be renamed.
+- Taking a suggestion gives a chain no longer than it promised, if nothing is withdrawn meanwhile (src/bridges.stet).
 
 Proved of how sure it is (src/margins.stet, src/other_setups.stet and src/advice.stet):
-- The badge is Too few timings, with no range, just if some median has fewer than five. It's only Faster if the range ends below ×1, and only Slower if it starts above. Working out the range, and that Faster, Slower or No change is said whenever it fits, are only tested.
+- The badge is Too few timings, with no range, exactly when some median rests on fewer than five. It's only Faster if the range ends below ×1, and only Slower if it starts above. Working out the range, and that Faster, Slower or No change is said whenever it fits, are only tested.
 - Swapping the builds swaps Faster and Slower, and changes no other badge, disagreement or advice, even at an edge that floating point has to settle.
-- A link's other setups are just those that measured both its builds, with the marked ones first and then the newest. The first five are sent, and the rest are counted. One is only marked if it and the link have ranges that share no point. That each such setup is marked, and the ratios and ranges in the list, are only tested.
-- There's advice just for Too few timings and Too close to call, and it says that no machine is in use only if no setup can be measured on. Otherwise it's for the setup in use that needs the fewest timings to reach the goal, the newer on a tie, and has each build's count there.
-- Taking the advice, with nothing else changed, makes that setup the only link, with at least five timings behind each median. As with a suggestion, that's for its builds by id.
+- Under a link are the other setups that measured both its builds: first those marked as disagreeing, and then the newest. Up to five are listed, and the rest are counted.
+- A setup is only marked as disagreeing if its range and the link's don't overlap. That every such setup is marked is only tested.
+- Too few timings and Too close to call come with advice, and no other badge does. It only says that no machine is in use if there's no setup to measure on.
+- Otherwise it names the setup in use that needs the fewest new timings, the newer on a tie, and how many each build needs. NOTES.md says how many are enough.
+- Taking the advice, with nothing else changed, makes that setup the only link, with at least five timings behind each median.
 
 Proved of each answer about how long a build takes (src/typical_times.stet):
 - A build has one typical time for each setup where it has a timing that isn't withdrawn, and no other, with the newest setup first.
 - Its median, count, fastest and slowest are of exactly that build's timings on that setup that aren't withdrawn. So a restored one counts again, and setups are never pooled.
-- A build's time in the list is the first of those, under the same setup's name, and it has none just if there are none. That the list has every build, and that both get an answer, are only tested.
+- The list has the same time and setup as the top of the build's own screen, and has no time only if that screen has none. That it lists every build under its own name, and that both screens get an answer, are only tested.
 
 Where the proofs stop:
 - They take Stet's store and its sign-in on trust. Apart from the search's, they say nothing of a call that panics. None says anything of a call that runs out of memory or time.
 - The rules are about this release's changes. Of older rows, a start only checks that each setup's machine exists, and each timing's setup and build, and that no two names differ only in case.
-- They end at the server's exports, and at the function that the page takes a median with.
+- They cover what the server saves and answers. Of the page, they cover only the function that takes a median, and not what a form sends.
+- A suggestion or advice only does what's promised if its timings reach the build that it meant. The form sends a name, so a rename meanwhile can send them to another build. That they otherwise arrive is only tested.
 
 Only tested:
-- The form sends the setup that's selected, and keeps it through Back, Forward and a reload.
+- The form sends the setup that it shows. It should keep that through Back, Forward and a reload, but can switch to one that was selected earlier, so check it before you save. REVIEWS.md has that bug.
 - Everything that the page shows, including a setup's label and status, the builds that a field offers, the log's search and filters, which timings a plot calls wild, and that a comparison, a build's screen and the list of builds fit a phone.
 - Every read of the lab answers with 240,000 timings that have the longest notes, and no query of the log takes much longer than a plain one (test/large_lab.py). The typical times are also timed there, with 2,000 builds.
 - A keeper who has sent 100,000 invitations, which is all that the store takes from one person in a day, can still be disabled (slow/many_invitations.py, which the gate doesn't run). They're withdrawn in one change, so several times as many wouldn't fit in its memory, and it would be refused.
