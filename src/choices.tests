@@ -1,8 +1,9 @@
 // The record form keeps the build and the setup that were last chosen in it.
-import test_tabs { BrowserTab, css }
-import server/scenarios { TestClient }
+import random
+import test_tabs { BrowserTab, css, role }
+import server/scenarios { TestClient, wait }
 import ./account { joined, signed_in }
-import ./lab { add_build, add_machine, logged, measure }
+import ./lab { Seed, add_build, add_machine, logged, measure }
 import ./main { play }
 import ./setups { ShownSetup }
 
@@ -108,4 +109,134 @@ test "case 3: the form doesn't go back to the build that it was opened for" with
     expect has_chosen(tab, "v2", heron)
     expect tab.value(timings_field) == "24" or tab.screen().contains("“24”")
   })
+}
+
+// ## Any way through the history
+
+type Move =
+  | type_build
+  | pick_build
+  | select_setup
+  | type_timings
+  | save_timings
+  | open_form
+  | open_log
+  | follow_build
+  | follow_advice
+  | open_address
+  | back
+  | forward
+  | reload
+
+const likelier: List<Move> = [:type_timings, :type_timings, :back, :back, :back, :forward, :forward]
+
+// What the person has done, with no thought for how the page keeps it.
+data Walk {
+  build: Text = "",
+  setup: Text = "0",
+  chosen_for: Map<Text, (Text, Text)> = Map(),  // the last build and setup for each typed timing
+  behind: Int = 0,                              // how many times Back can be pressed
+  ahead: Int = 0,
+}
+
+test "however someone moves, the form has their last choice, and a timing has its own" (seed: Seed)
+    with test_tabs {
+  set_time_limit(2m)
+  play(() => {
+    (ann, osprey, heron) = fresh_lab()
+    tab = ann.open_tab("/record")
+    var rng = random.new(seed), walk = Walk {}
+    for step in 1..=80 {
+      move = rng.choice(Move.all + likelier) else never
+      (build, setup) = (rng.between(1, 2), rng.choice([copy osprey, copy heron]) else never)
+      is_entry = move is :type_build | :pick_build | :select_setup | :type_timings | :save_timings
+      if is_entry and not tab.is_visible(timings_field) { continue }
+      make_move(ann, tab, edit walk, move, build, setup, "{step}")
+      wait(1s)
+      if not tab.is_visible(timings_field) { continue }
+
+      shown = (tab.value("Build"), tab.value("Setup"))
+      typed = tab.value(timings_field)
+      expect shown == (walk.build, walk.setup)
+      if typed.is_empty() { continue }
+      if is_entry { walk.chosen_for[typed] = shown }
+      expect walk.chosen_for.get(typed) == shown
+    }
+  })
+}
+
+fn make_move(
+  ann: TestClient,
+  tab: BrowserTab,
+  edit walk: Walk,
+  move: Move,
+  build: Int,
+  setup: ShownSetup,
+  timing: Str,
+) {
+  (name, id) = ("v{build}", "{setup.id}")
+  match move {
+    :type_build => {
+      tab.type("Build", name)
+      tab.press("escape")
+    }
+    :pick_build => {
+      tab.type("Build", "v")
+      tab.click(css("[role=option]", text: name))
+    }
+    :select_setup => select(tab, setup)
+    :type_timings => tab.type(timings_field, timing)
+    :save_timings => save_if_ready(ann, tab, edit walk)
+    :open_form => walk.follow(tab, "Record")
+    :open_log => walk.follow(tab, "Log")
+    :follow_build => {
+      walk.follow(tab, "Builds")
+      walk.follow(tab, name)
+      walk.follow(tab, "Record timings")
+    }
+    :follow_advice => {
+      walk.follow(tab, "Compare")
+      link = "Record {name} on {setup.label}"
+      if not tab.is_visible(link) { return }
+      walk.follow(tab, link)
+    }
+    :open_address => {
+      tab.visit("/record?build={name}&setup={id}")
+      (walk.behind, walk.ahead) = (walk.behind + 1, 0)
+    }
+    :back => while walk.behind > 0 {
+      tab.back()
+      (walk.behind, walk.ahead) = (walk.behind - 1, walk.ahead + 1)
+      if tab.is_visible(timings_field) { break }
+    }
+    :forward => while walk.ahead > 0 {
+      tab.forward()
+      (walk.behind, walk.ahead) = (walk.behind + 1, walk.ahead - 1)
+      if tab.is_visible(timings_field) { break }
+    }
+    :reload => tab.reload()
+  }
+
+  if move is :type_build | :pick_build | :follow_build | :follow_advice | :open_address {
+    walk.build = name
+  }
+
+  if move is :select_setup | :follow_advice | :open_address { walk.setup = id }
+}
+
+fn Walk.follow(edit self, tab: BrowserTab, link: Str) {
+  from = tab.address()
+  tab.click(role(:link, link))
+  (@behind, @ahead) = (@behind + Int(tab.address() != from), 0)
+}
+
+fn save_if_ready(ann: TestClient, tab: BrowserTab, edit walk: Walk) {
+  (typed, from) = (tab.value(timings_field), tab.address())
+  if typed.is_empty() or walk.build.is_empty() or walk.setup == "0" { return }
+  tab.click("Save timings")
+  label = if walk.setup == "1" { "osprey #1" } else { "heron #1" }
+  expect saved(ann).last() == "{typed} for {walk.build} on {label}"
+
+  // A save leads back to the comparison that asked for it.
+  if tab.address() != from { (walk.behind, walk.ahead) = (walk.behind + 1, 0) }
 }
