@@ -18,6 +18,7 @@ Who may do what:
 
 The log:
 - A timing always stays with the setup that its author selected, even if a new one starts while they type.
+- A timing is saved under the build and on the setup that its author last chose for it, however they move through the browser's history.
 - A timing's value, build and author never change, and it's never erased. A wrong one is withdrawn.
 - A withdrawn timing names the account that withdrew it.
 - A machine's setups are numbered 1, 2, 3, in the order that they were started.
@@ -64,7 +65,11 @@ Typical times:
 - A comma inside a number is refused, since "1,250" could mean three things.
 - The median of an even number of timings is halfway between the middle two.
 - Recording a timing under a new name adds that build. The form says so whenever no build has the name, even if that's because one was just renamed.
-- After a save, the form keeps its build, its setup and its note. Only the person changes its setup, and Back or Forward never does.
+- After a save, the form keeps its build, its setup and its note.
+- After a reload, Back or Forward, the form has the build and the setup that were last chosen in it, saved or not. Only typing, selecting, or following a link that names one changes it. So Record in the navigation changes neither, and a build's Record timings keeps the setup.
+- Each tab has its own choice, until it's closed or its person signs out. The form takes what a link names out of the address, so a copy of its address names neither.
+- Where the form can't tell what was chosen last, it leaves that field empty and asks. That's if the browser couldn't store it, or if Back or Forward leads to a link that never loaded and names something else.
+- Unsaved timings only go back in the form at the address where it was last shown. Elsewhere they're at most quoted in a notice, since the choice may have changed.
 - A field for a build offers first the one whose name was typed.
 - The log can't be sorted by value, since that would rank timings from different setups.
 - A search of the log has at most 600 characters, and its filters at most 4,096 bytes, which is some 400 builds.

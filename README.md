@@ -64,7 +64,7 @@ Where the proofs stop:
 - A suggestion or advice only does what's promised if its timings reach the build that it meant. The form sends a name, so a rename meanwhile can send them to another build. That they otherwise arrive is only tested.
 
 Only tested:
-- The form sends the setup that it shows. It should keep that through Back, Forward and a reload, but can switch to one that was selected earlier, so check it before you save. REVIEWS.md has that bug.
+- The form sends the build and the setup that it shows, and those are the ones that were last chosen, through any links, Back, Forward and reloads. Drawn walks through the history check that (src/choices.tests).
 - Everything that the page shows, including a setup's label and status, the builds that a field offers, the log's search and filters, which timings a plot calls wild, and that a comparison, a build's screen and the list of builds fit a phone.
 - Every read of the lab answers with 240,000 timings that have the longest notes, and no query of the log takes much longer than a plain one (test/large_lab.py). The typical times are also timed there, with 2,000 builds.
 - A keeper who has sent 100,000 invitations, which is all that the store takes from one person in a day, can still be disabled (slow/many_invitations.py, which the gate doesn't run). They're withdrawn in one change, so several times as many wouldn't fit in its memory, and it would be refused.

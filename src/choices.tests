@@ -111,6 +111,94 @@ test "case 3: the form doesn't go back to the build that it was opened for" with
   })
 }
 
+test "typing comes back with a build and a setup that were changed for it" with test_tabs {
+  play(() => {
+    (ann, osprey, heron) = fresh_lab()
+    tab = ann.open_tab("/record?build=v1&setup={osprey.id}")
+    tab.type("Build", "v2")
+    select(tab, heron)
+    tab.type(timings_field, "21")
+    come_back(tab, each(:by_reload, :from_log))
+    expect has_chosen(tab, "v2", heron) and tab.value(timings_field) == "21"
+  })
+}
+
+test "timings that were left don't come back once a link has chosen another build" with test_tabs {
+  play(() => {
+    (ann, _, heron) = fresh_lab()
+    var tab = ann.open_tab("/record?build=v1&setup={heron.id}")
+    tab.type(timings_field, "21")
+    if each(false, true) {
+      tab.close()
+      tab = ann.open_tab("/record?build=v2&setup={heron.id}")
+    } else {
+      tab.click("Compare")
+      tab.click("Record v2 on heron #1")
+      tab.back()
+      tab.back()
+      expect tab.screen().contains("“21”")
+    }
+
+    expect has_chosen(tab, "v2", heron) and tab.value(timings_field) == ""
+  })
+}
+
+// Only a real browser keeps a page that was left, and wakes it at Back.
+test "a page that Back wakes has what was chosen since" with test_tabs {
+  play(() => {
+    (ann, osprey, heron) = fresh_lab()
+    tab = ann.open_tab("/record")
+    expect not tab.overflows_horizontally(css("html"))  // This moves the test to Chromium.
+    select(tab, osprey)
+    if each(false, true) { tab.type(timings_field, "21") }
+    wait(1s)
+    tab.visit("/record?build=v2&setup={heron.id}")
+    wait(1s)
+    tab.back()
+    wait(1s)
+    expect has_chosen(tab, "v2", heron) and tab.value(timings_field) == ""
+  })
+}
+
+test "each tab has its own choice" with test_tabs {
+  play(() => {
+    (ann, osprey, heron) = fresh_lab()
+    one = ann.open_tab("/record?build=v1&setup={osprey.id}")
+    other = ann.open_tab("/record?build=v2&setup={heron.id}")
+    one.reload()
+    other.reload()
+    expect has_chosen(one, "v1", osprey) and has_chosen(other, "v2", heron)
+  })
+}
+
+test "the form asks again for a choice that the browser couldn't store" with test_tabs {
+  play(() => {
+    (ann, osprey, heron) = fresh_lab()
+    tab = ann.open_tab("/record?build=v1&setup={osprey.id}")
+    tab.set_storage_full(true)
+    select(tab, heron)
+    tab.reload()
+    expect tab.value("Build") == "" and tab.value("Setup") == "0"
+    save(tab, "21")
+    expect tab.screen().contains("Enter a build's name") and saved(ann).is_empty()
+  })
+}
+
+test "it asks too if Forward leads to a link that never loaded, and names another build"
+    with test_tabs {
+  play(() => {
+    (ann, _, heron) = fresh_lab()
+    tab = ann.open_tab("/record?build=v1&setup={heron.id}")
+    tab.click("Compare")
+    tab.set_network(:late_reply(1s), only: "machines/list")
+    tab.click("Record v2 on heron #1")
+    tab.back()
+    wait(5s)
+    tab.forward()
+    expect has_chosen(tab, "", heron)
+  })
+}
+
 // ## Any way through the history
 
 type Move =

@@ -244,13 +244,14 @@ test "wherever typed timings are shown, it's with the setup that was selected fo
     // The history has a suggestion's address and then the plain one. A turn goes to the other.
     tab = keeper.open_tab("/record?build=v1&setup=2")
     var rng = random.new(seed), selected_for = Map<Text, Text>(), can_go_forward = false
+    var is_at_first = true
     for step in 1..=40 {
       move = rng.choice(Move.all) else never
       match move {
         :select => tab.type("Setup", rng.choice(tab.texts(css("option"))[1..]) else never)
         :type_timings => tab.type(timings_field, "{step}")
         :save => tab.click("Save timings")
-        :turn if not tab.address().contains("build=") => tab.back()
+        :turn if not is_at_first => tab.back()
         :turn if can_go_forward => tab.forward()
         :turn => tab.click("Record")
         :reload => tab.reload()
@@ -261,6 +262,7 @@ test "wherever typed timings are shown, it's with the setup that was selected fo
         :new_setup => _ = replace_setup(keeper, latest_setup(keeper, MachineId(rng.between(1, 2))))
       }
 
+      if move is :turn { is_at_first = not is_at_first }
       if move is :turn | :away { can_go_forward = move is :turn }
       wait(2s)
       (typed, setup) = (tab.value(timings_field), tab.value("Setup"))

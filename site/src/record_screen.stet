@@ -11,24 +11,53 @@ import ../../src/timings
 import ./build_search { is_new, name_contains, named_first }
 import ./figures
 import ./layout { Field, Shell }
+import ./record_choice { Choice }
 
 // A suggestion links here with a build and a setup filled in, and the comparison to go back to.
+// `chosen` sets the address apart from the navigation's, so that Back from there stays in the form.
 view RecordScreen(
-  build: Text = "",
-  edit setup: Int = 0,
+  edit build: Text? = none,
+  edit setup: Int? = none,
+  edit chosen: Bool = false,
   baseline: BuildId? = none,
   candidate: BuildId? = none,
 ) at "/record" in Shell {
   live lab = await Server.machines.list()
   live known = await Server.builds.list()
 
-  // The address only gives their first values. Back changes it without leaving this screen, and
-  // that mustn't move what's been typed to another setup.
-  var build_name = Text(build)
-  var chosen_setup = @setup
+  var opened_with = record_choice.on_arrival(@build, @setup)
+
+  // These are two vars, since Stet doesn't put typing back in a form that has changed a record.
+  var build_name = @opened_with.build
+  var chosen_setup = @opened_with.setup
   var typed = ""
   live found = @known.filter(it => name_contains(it, @build_name))
   live matches = named_first(@found, @build_name).map(it => Text(it.name))
+
+  task keep_choice {
+    restart on @build_name, @chosen_setup, router.shown_url()
+
+    record_choice.keep(Choice {
+      build: @build_name,
+      setup: @chosen_setup,
+      form_key: @opened_with.form_key,
+      shown_at: router.shown_url(),
+    })
+
+    // A link chooses once, and not again at each reload.
+    (@build, @setup) = (none, none)
+    @chosen = not @build_name.is_empty() or @chosen_setup != 0
+  }
+
+  // Back can wake a page that the browser had set aside, while a later one changed the choice.
+  task catch_up {
+    loop {
+      await Window.wait_for(["pageshow"])
+      last = record_choice.kept() else continue
+      if last.build == @build_name and last.setup == @chosen_setup { continue }
+      (@opened_with, @build_name, @chosen_setup, @typed) = (last, last.build, last.setup, "")
+    }
+  }
 
   action save(note: Note) {
     skip if running
@@ -53,7 +82,7 @@ view RecordScreen(
   if @lab.is_empty() {
     <p class="empty">"The keeper has to add a machine before timings can be recorded."</p>
   } else {
-    <form class="card" on.submit={save(form)}>
+    <form class="card" key={@opened_with.form_key} on.submit={save(form)}>
       <label>
         "Build"
         <combobox.Combobox
@@ -70,14 +99,7 @@ view RecordScreen(
       if is_new(@known, @build_name) {
         <p class="alert">"“{@build_name.trim()}” will be added as a new build."</p>
       }
-      <SetupChoice
-        lab={@lab}
-        chosen={@chosen_setup}
-        on.choose={
-          @chosen_setup = value
-          @setup = value  // so that a reload keeps it
-        }
-      />
+      <SetupChoice lab={@lab} chosen={@chosen_setup} on.choose={@chosen_setup = value}/>
       <label>
         "Timings in microseconds"
         <textarea
