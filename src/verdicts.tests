@@ -43,8 +43,10 @@ fn against_v1(reader: TestClient, candidate: Int) -> BrowserTab {
   reader.open_tab("/?baseline=1&candidate={candidate}")
 }
 
-// The badges, the sentence and any range.
-fn said(tab: BrowserTab) -> List<Text> { tab.texts(css(".badges .badge, .verdict, .range")) }
+// The badges, the sentence, and any range and line about rounding.
+fn said(tab: BrowserTab) -> List<Text> {
+  tab.texts(css(".badges .badge, .verdict, .range, .rounding"))
+}
 
 fn advice(tab: BrowserTab) -> Text { tab.texts(css(".advice")).join("") }
 
@@ -167,6 +169,77 @@ test "a chain whose ratio overflows still gets its badge" with test_tabs {
     expect said(tab)[0] == "Slower"
     tab.click("Swap")
     expect said(tab)[0] == "Faster"
+  })
+}
+
+// ## Rounded timings
+
+const rounding_line = "Rounded timings widen this range. Enter more decimals if you have them."
+
+test "two builds that both gave 10 and 11 don't get a narrow range" with test_tabs {
+  play(() => {
+    (keeper, osprey, _) = fresh_lab()
+    measure_both(keeper, osprey, "10 10 10 10 11", "10 11 11 11 11")
+    tab = against_v1(keeper, 2)
+    range = "Likely between ×1.030 and ×1.174"
+    expect said(tab) == ["Slower", "v2 takes 10.0% more time than v1", range, rounding_line]
+    expect tab.texts(css(".link-range")) == [range]
+    tab.click("Swap")
+    expect said(tab) == [
+      "Faster",
+      "v1 takes 9.1% less time than v2",
+      "Likely between ×0.852 and ×0.971",
+      rounding_line,
+    ]
+  })
+}
+
+test "five 10s against five 10s is too close to call, and only timings that count set the step"
+    with test_tabs {
+  play(() => {
+    (keeper, osprey, _) = fresh_lab()
+    measure_both(keeper, osprey, "10 ".repeat(5), "10 ".repeat(5))
+    tab = against_v1(keeper, 2)
+    (badge, same) = ("Too close to call", "v2 takes about the same time as v1")
+    expect said(tab) == [badge, same, "Likely between ×0.934 and ×1.071", rounding_line]
+    expect advice(tab) == "5 of v1 and 5 of v2 on osprey #1"
+
+    measure(keeper, osprey, "v1", "10.001")
+    tab.reload()
+    expect said(tab) == [badge, same, "Likely between ×0.952 and ×1.050", rounding_line]
+
+    withdraw(keeper, 10.001)
+    tab.reload()
+    expect said(tab) == [badge, same, "Likely between ×0.934 and ×1.071", rounding_line]
+  })
+}
+
+test "more decimals give a narrower range, but not zeros at their end" with test_tabs {
+  play(() => {
+    (keeper, osprey, _) = fresh_lab()
+    (timing, badge, range, is_widened) = each(
+      ("10.000 ", "Too close to call", "×0.934 and ×1.071", true),
+      ("12.5 ", "No change", "×0.994 and ×1.006", true),
+      ("10.001 ", "No change", "×0.999 and ×1.001", false),
+    )
+
+    measure_both(keeper, osprey, timing.repeat(5), timing.repeat(5))
+    tab = against_v1(keeper, 2)
+    expect said(tab)[..3] == [badge, "v2 takes about the same time as v1", "Likely between {range}"]
+    expect tab.is_visible(rounding_line) == is_widened
+  })
+}
+
+test "another setup doesn't disagree only because its timings were rounded" with test_tabs {
+  play(() => {
+    (keeper, osprey, kestrel) = fresh_lab()
+    measure_both(keeper, osprey, "10 ".repeat(5), "10 ".repeat(5))
+    measure_both(keeper, kestrel, "10.001 ".repeat(5), "10.401 ".repeat(5))
+    tab = against_v1(keeper, 2)
+    expect said(tab)
+      == ["Slower", "v2 takes 4.0% more time than v1", "Likely between ×1.039 and ×1.041"]
+    expect others(tab) == ["osprey #1"]
+    expect tab.texts(css(".others small")) == ["Likely between ×0.934 and ×1.071"]
   })
 }
 
