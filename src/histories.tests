@@ -103,7 +103,11 @@ fn measure_two(keeper: TestClient, edit model: Model, edit rng: random.Rng) {
   for build in [first, first + 1] {
     (least, noise) =
       (rng.choice([50_000, 50_000, 52_000]) else never, rng.choice([300, 3000]) else never)
-    values = List.filled_by(rng.between(4, 9), _ => Micros.units(least + rng.below(noise)))
+    grid = rng.choice([1, 1, 10, 100, 1000]) else never
+    values = List.filled_by(rng.between(4, 9), _ => {
+      Micros.units((least + rng.below(noise)) / grid * grid)
+    })
+
     record(keeper, edit model, setup_id, build, values)
   }
 }
@@ -197,6 +201,15 @@ fn middle(values: [Micros]) -> F64 {
   (F64(sorted[(sorted.size - 1) / 2]) + F64(sorted[sorted.size / 2])) / 2.0
 }
 
+// This goes by how the values print, such as "12.500".
+fn step_in_print(values: [Micros]) -> F64 {
+  for (zeros, step) in [("000", 1.0), ("00", 0.1), ("0", 0.01)] {
+    if values.all(it => "{it}".ends_with(zeros)) { return step }
+  }
+
+  0.001
+}
+
 // Gives the ratio and M, or none if there are too few timings.
 fn ratio_and_margin(links: [Ends]) -> (F64, F64)? {
   var ratio = 1.0, margin = 0.0
@@ -206,7 +219,9 @@ fn ratio_and_margin(links: [Ends]) -> (F64, F64)? {
       if values.size < 5 { return none }
       left = values.sorted()[values.size / 4..values.size - values.size / 4].map(it => F64(it))
       width = (left.max() else never) - (left.min() else never)
-      margin = margin.hypot(3.0 * width / middle(values) / F64(values.size).sqrt())
+      of_noise = 3.0 * width / middle(values) / F64(values.size).sqrt()
+      of_rounding = step_in_print(values) / 2.0 / middle(values)
+      margin = margin.hypot(max(of_noise, of_rounding))
     }
   }
 

@@ -58,3 +58,40 @@ test "with 2% noise and five runs each, identical builds are called different ab
 
   expect 30 <= called <= 70
 }
+
+// ## Rounded timings
+
+// Each timing is up to `spread` steps above the least, and none has more decimals than its step.
+data Rounded { decimals: Few, least: Steps, spread: Few, extra: Few }
+type Few = Int where 0 <= it <= 3
+type Steps = Int where 1 <= it <= 2000
+
+fn Rounded.step(self) -> Int { Int(10).pow(3 - @decimals) }
+
+fn Rounded.values(self) -> List<Micros> {
+  List.filled_by(5 + @extra, i => Micros.units((@least + i % (@spread + 1)) * @step()))
+}
+
+// What rounding alone could have moved its median by, as a share of it.
+fn Rounded.doubt(self) -> F64 { F64(@step()) / 2000.0 / F64(micros.median(@values())) }
+
+test "no range is narrower than its timings' rounding allows" (links: List<(Rounded, Rounded)>) {
+  chain = links.first_items(4).map(((from, to)) => link_of(from.values(), to.values()))
+  var least = 0.0
+  for (from, to) in links.first_items(4) { least = least.hypot(from.doubt()).hypot(to.doubt()) }
+  range = (estimate(chain) else never).range()
+  expect (range.high / range.low).sqrt() - 1.0 >= least - 1e-12
+}
+
+test "a 5% slowdown is never no change in whole numbers of 5 to 15 µs" (seed: u32) {
+  var rng = random.new(seed)
+  for _ in 0..100 {
+    time = 5.0 + 10.0 * rng.float()
+    runs = List.filled_by(10, i => {
+      exact = time * (if i < 5 { 1.0 } else { 1.05 }) * (1.0 + 0.02 * rng.normal())
+      Micros.units(1000 * exact.round().to_int_clamped())
+    })
+
+    expect badge(estimate([link_of(runs[..5], runs[5..])])) is not :no_change
+  }
+}
