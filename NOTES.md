@@ -38,7 +38,8 @@ Comparisons:
 - Faster or Slower is never said unless every median in the chain has at least five timings and the range leaves out ×1.
 - Swapping the builds swaps Faster and Slower, and changes no other badge, disagreement or advice.
 - Advice can be taken today, and taking it, with nothing else changed, makes that setup the comparison's only link, with at least five timings behind each median.
-- Withdrawn timings count in no margin, range, list of other setups or advice.
+- No range is narrower than its timings' rounding allows: each median's margin is at least half its step ÷ the median.
+- Withdrawn timings count in no step, margin, range, list of other setups or advice.
 
 Typical times:
 - A typical time is the median of one build's timings on one setup. Setups are never pooled, even those of one machine, and a time is always shown with its setup's name.
@@ -85,8 +86,10 @@ How long a build takes:
 - A build with no timing that counts says "Not measured yet" in both places.
 
 How sure a comparison is:
-- A median of n timings has a margin once n is five or more. Sort them, and drop n/4, rounded down, from each end. The margin is 3 × (largest left − smallest left) ÷ median ÷ √n.
+- A median of n timings has a margin once n is five or more. Sort them, and drop n/4, rounded down, from each end. The margin is 3 × (largest left − smallest left) ÷ median ÷ √n, or half the median's step ÷ median, whichever is larger.
+- A median's step is the largest of 1, 0.1, 0.01 and 0.001 µs that divides every timing behind it, even those that were dropped from the ends.
 - A chain's margin M is the square root of the sum of its medians' squared margins, two for each link, and is at least 0.1%. Its range runs from ratio ÷ (1 + M) to ratio × (1 + M), ends included. Each link shows its range as a chain of one, or that it has too few timings.
+- If the steps make the chain's M larger than it would be without them, a line under its range says that rounded timings widen it. Links and other setups get no such line.
 - The badge is the first that fits, and is decided before rounding:
   1. "Too few timings", with no range, if any median in the chain has fewer than five.
   2. "Faster" or "Slower", if the range leaves out ×1.

@@ -2,7 +2,7 @@
 
 A speed test log for a trading firm's lab. Developers type in how many microseconds each build takes, and a keeper starts a new setup whenever a machine changes. Two builds are compared on a setup that measured both, or by chaining ratios through builds measured in common. The app shows the chain, or suggests a measurement that would bridge the gap. NOTES.md has the rules.
 
-A comparison also says how sure it is. With five timings behind each median it gives a likely range, and it only says Faster or Slower if that leaves out ×1. It points out other setups that disagree, and says what to measure if there are too few timings or it's too close to call. The range is a rule of thumb, which can't see noise that's rounded away or drift between days. In a simulation with 2% noise and five runs each, it still calls identical builds different about one time in 20.
+A comparison also says how sure it is. With five timings behind each median it gives a likely range, and it only says Faster or Slower if that leaves out ×1. It points out other setups that disagree, and says what to measure if there are too few timings or it's too close to call. The range is a rule of thumb, which can't see drift between days. In a simulation with 2% noise and five runs each, it still calls identical builds different about one time in 20. It allows for timings having been rounded, and says so where that widens it. The step that they were rounded to is guessed from the values, so 10.000 counts as a whole number.
 
 A build's screen shows how long it takes: its median on each setup that measured it. The list of builds shows the one from the newest of those setups, and names it.
 
@@ -45,6 +45,7 @@ Proved of each answer to a comparison (src/comparisons.stet). A link is two buil
 
 Proved of how sure it is (src/margins.stet, src/other_setups.stet and src/advice.stet):
 - The badge is Too few timings, with no range, exactly when some median rests on fewer than five. It's only Faster if the range ends below ×1, and only Slower if it starts above. Working out the range, and that Faster, Slower or No change is said whenever it fits, are only tested.
+- The function that finds a median's step gives the largest of 1, 0.1, 0.01 and 0.001 µs that divides all its timings (share/micros.stet). That no range is narrower than the steps allow, and when the page says so, are only tested.
 - Swapping the builds swaps Faster and Slower, and changes no other badge, disagreement or advice, even at an edge that floating point has to settle.
 - Under a link are the other setups that measured both its builds: first those marked as disagreeing, and then the newest. Up to five are listed, and the rest are counted.
 - A setup is only marked as disagreeing if its range and the link's don't overlap. That every such setup is marked is only tested.

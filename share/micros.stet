@@ -62,6 +62,20 @@ proof fn splits_at(sorted: [Micros], at: Int) {
   claim sorted.count(it => it > sorted[at]) < sorted.size - at
 }
 
+// The largest of 1, 0.1, 0.01 and 0.001 that divides them all, which they may have been rounded to.
+pub fn step(values: [Micros]) -> Micros {
+  claim [1000, 100, 10, 1].has(result.units)
+  claim every value in values { value.units % result.units == 0 }
+  claim every larger in [1000, 100, 10] {
+    larger <= result.units or any value in values { value.units % larger != 0 }
+  }
+
+  if values.all(it => it.units % 1000 == 0) { return 1 }
+  if values.all(it => it.units % 100 == 0) { return 0.1 }
+  if values.all(it => it.units % 10 == 0) { return 0.01 }
+  0.001
+}
+
 // Reads timings such as "12.4, 12.6 13µs". A comma inside a number is refused, since "1,250" could
 // be 1250, 1.25 or two timings.
 pub fn read_all(text: Str) -> List<Micros> fails Unreadable {

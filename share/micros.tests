@@ -5,6 +5,9 @@ expect median([5, 5, 5, 9]) == 5
 expect median([0.001, 0.002]) == 0.0015
 expect median([1_000_000_000, 1_000_000_000]) == 1_000_000_000
 
+expect step([10, 2000]) == 1 and step([10, 12.5]) == 0.1
+expect step([0.25, 0.5]) == 0.01 and step([10, 10.001, 10]) == 0.001
+
 expect read_all("12.4, 12.6\r\n13µs\t14 us; 0.001") == [12.4, 12.6, 13, 14, 0.001]
 expect read_all("1.25e3") == [1250]
 

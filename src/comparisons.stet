@@ -27,7 +27,7 @@ pub data Step {
 pub data OtherSetup { setup: ShownSetup, ratio: F64, range: Range?, disagrees: Bool }
 pub data Wanted { build: Text, count: Int }
 pub type Advice = not_needed | no_machine | measure(ShownSetup, List<Wanted>)
-pub data Verdict { badge: Badge, range: Range?, advice: Advice }
+pub data Verdict { badge: Badge, range: Range?, is_widened_by_rounding: Bool, advice: Advice }
 pub data Suggestion { builds: List<Text>, setup: ShownSetup, length: Int }
 pub type Outcome = chain(List<Step>, Verdict) | gap(List<Suggestion>)
 pub data Comparison { from_id: BuildId, to_id: BuildId, from: Text, to: Text, outcome: Outcome }
@@ -293,7 +293,12 @@ fn verdict_for(
     none => :not_needed
   }
 
-  Verdict { badge, range: estimate?.range(), advice: next }
+  Verdict {
+    badge,
+    range: estimate?.range(),
+    is_widened_by_rounding: estimate?.is_widened_by_rounding() == true,
+    advice: next,
+  }
 }
 
 fn advice_for(db: State, user: User, found: Plan?) -> Advice {

@@ -211,7 +211,7 @@ fn step_in_print(values: [Micros]) -> F64 {
 }
 
 // Gives the ratio and M, or none if there are too few timings.
-fn ratio_and_margin(links: [Ends]) -> (F64, F64)? {
+fn ratio_and_margin(links: [Ends], allows_for_rounding: Bool = true) -> (F64, F64)? {
   var ratio = 1.0, margin = 0.0
   for (from, to) in links {
     ratio = ratio * middle(to) / middle(from)
@@ -221,7 +221,7 @@ fn ratio_and_margin(links: [Ends]) -> (F64, F64)? {
       width = (left.max() else never) - (left.min() else never)
       of_noise = 3.0 * width / middle(values) / F64(values.size).sqrt()
       of_rounding = step_in_print(values) / 2.0 / middle(values)
-      margin = margin.hypot(max(of_noise, of_rounding))
+      margin = margin.hypot(if allows_for_rounding { max(of_noise, of_rounding) } else { of_noise })
     }
   }
 
@@ -269,6 +269,10 @@ fn badge_of(links: [Ends]) -> Badge {
 fn check_verdict(runs: [Run], in_use: [SetupId], steps: [Step], verdict: Verdict, a: Int, b: Int) {
   links = steps.map(step => (copy step.link.from.values, copy step.link.to.values))
   expect verdict.badge == badge_of(links) and are_alike(verdict.range, range_of(links))
+  expect verdict.is_widened_by_rounding
+    == (ratio_and_margin(links) is some((_, margin))
+      and ratio_and_margin(links, allows_for_rounding: false) is some((_, of_noise))
+      and margin > of_noise * (1.0 + 1e-12))
   if verdict.badge is :faster | :slower | :no_change {
     expect verdict.advice is :not_needed
     return

@@ -15,7 +15,7 @@ pub data Range { low: F64, high: F64 }
 pub type Badge = too_few | faster | slower | no_change | too_close
 
 // What a chain says when it's read in one direction.
-data Reading { ratio: F64, margin: F64 }
+data Reading { ratio: F64, margin: F64, is_widened_by_rounding: Bool = false }
 
 // Rounding may settle an exact edge one way for a chain, and the other way for the same chain
 // backward. So it's read in both directions, and nothing is said of it unless both agree.
@@ -26,8 +26,8 @@ const exactly_one = Estimate {
   backward: Reading { ratio: 1.0, margin: 0.0 },
 }
 
-// A sample's median, and that median's margin.
-data Figure { median: F64, margin: F64 }
+// A sample's median, that median's margin, and whether it's wider for the timings being rounded.
+data Figure { median: F64, margin: F64, is_widened_by_rounding: Bool }
 
 // This is none if any median has too few timings.
 pub fn estimate(chain: [Link]) -> Estimate? {
@@ -44,8 +44,16 @@ pub fn estimate(chain: [Link]) -> Estimate? {
 fn figure_of(sample: Sample) -> Figure {
   sorted = sample.values.sorted()
   (median, dropped) = (F64(micros.median(sorted)), sorted.size / 4)
-  spread = F64(sorted[sorted.size - 1 - dropped] - sorted[dropped])
-  Figure { median, margin: 3.0 * spread / median / F64(sorted.size).sqrt() }
+  spread = sorted[sorted.size - 1 - dropped] - sorted[dropped]
+
+  // These are in thousandths, so that floating point can't break a tie between them.
+  noise = 3.0 * F64(spread.units) / F64(sorted.size).sqrt()
+  half_step = F64(micros.step(sorted).units) / 2.0
+  Figure {
+    median,
+    margin: max(noise, half_step) / 1000.0 / median,
+    is_widened_by_rounding: half_step > noise,
+  }
 }
 
 // Each pair is the two ends of one link.
@@ -56,7 +64,10 @@ fn reading_of(pairs: [(Figure, Figure)]) -> Reading {
     squares += from.margin * from.margin + to.margin * to.margin
   }
 
-  Reading { ratio, margin: max(squares.sqrt(), least_margin) }
+  margin = max(squares.sqrt(), least_margin)
+  is_widened_by_rounding = margin > least_margin
+    and pairs.any(((from, to)) => from.is_widened_by_rounding or to.is_widened_by_rounding)
+  Reading { ratio, margin, is_widened_by_rounding }
 }
 
 fn Reading.range(self) -> Range {
@@ -64,6 +75,7 @@ fn Reading.range(self) -> Range {
 }
 
 pub fn Estimate.range(self) -> Range { @forward.range() }
+pub fn Estimate.is_widened_by_rounding(self) -> Bool { @forward.is_widened_by_rounding }
 
 // Whether all of its range is above all of the other's.
 fn Estimate.is_above(self, other: Estimate) -> Bool {

@@ -6,6 +6,9 @@ fn link_of(from: [Micros], to: [Micros]) -> Link {
   Link { from: sample_of(1, 1, from), to: sample_of(2, 1, to) }
 }
 
+// Five timings with no spread, whose step is too small to count.
+fn steady_at(time: Micros) -> List<Micros> { List.filled(4, time) + [Micros(time + 0.001)] }
+
 fn turned(chain: [Link]) -> List<Link> { chain.reversed().map(link => link.reversed()) }
 
 fn ends(chain: [Link]) -> Text {
@@ -14,7 +17,7 @@ fn ends(chain: [Link]) -> Text {
 }
 
 test "a median has a margin once it has five timings" {
-  (four, five) = (List.filled(4, Micros(1)), List.filled(5, Micros(1)))
+  (four, five) = (List.filled(4, Micros(1)), steady_at(1))
   expect ends([link_of(five, five)]) == "0.9990 1.0010"
   thin = each(link_of(four, five), link_of(five, four))
   expect badge(estimate([link_of(five, five), thin])) is :too_few
@@ -22,13 +25,13 @@ test "a median has a margin once it has five timings" {
 
 // Seven timings lose one from each end, which leaves 96 to 104, and eight lose two.
 test "a quarter of the timings, rounded down, is dropped from each end" {
-  steady = List.filled(5, Micros(100))
+  steady = steady_at(100)
   expect ends([link_of(steady, [900, 96, 101, 1, 100, 104, 99])]) == "0.9168 1.0907"
   expect ends([link_of(steady, [900, 96, 101, 1, 100, 104, 99, 100])]) == "0.9792 1.0212"
 }
 
 test "the least margin is for the whole chain, and not for each link" {
-  steady = link_of(List.filled(5, Micros(100)), List.filled(5, Micros(100)))
+  steady = link_of(steady_at(100), steady_at(100))
   expect ends([steady, steady, steady, steady]) == "0.9990 1.0010"
 }
 
@@ -36,14 +39,14 @@ test "the least margin is for the whole chain, and not for each link" {
 test "a margin just under 1% is no change, and one just over is too close to call" {
   (top, expected) = each((Micros(100.499), Badge.no_change), (Micros(100.501), Badge.too_close))
   noisy: List<Micros> = [99, 99, 99.5, 100, 100, 100, top, 101, 101]
-  expect badge(estimate([link_of(List.filled(5, Micros(100)), noisy)])) == expected
+  expect badge(estimate([link_of(steady_at(100), noisy)])) == expected
 }
 
 // Each of these ranges ends at exactly ×1, which floating point can't tell.
 test "an exact edge is settled alike in both directions" {
   for time in 1..=2000 {
     (from, to) = (Micros.units(1000 * time), Micros.units(1001 * time))
-    chain = [link_of(List.filled(5, from), List.filled(5, to))]
+    chain = [link_of(steady_at(from), steady_at(to))]
     expect (badge(estimate(chain)), badge(estimate(turned(chain)))) is (:slower, :faster)
       | (:no_change, :no_change)
   }
@@ -60,6 +63,20 @@ test "with 2% noise and five runs each, identical builds are called different ab
 }
 
 // ## Rounded timings
+
+test "a timing that's dropped from an end still sets the step" {
+  expect ends([link_of(steady_at(10), [10, 10, 10, 10, 11])]) == "0.9524 1.0500"
+  expect ends([link_of(steady_at(10), [10, 10, 10, 10, 11.1])]) == "0.9950 1.0050"
+}
+
+// With 36 timings, a spread of one step gives just the margin that half a step does.
+test "rounding widens a range only if it gives more than the noise does" {
+  (step, (count, is_widened)) = (each(1000, 100, 10), each((36, false), (37, true)))
+  for least in 11..=99 {
+    values = List.filled_by(count, i => Micros.units((least + i % 2) * step))
+    expect estimate([link_of(values, values)])?.is_widened_by_rounding() == is_widened
+  }
+}
 
 // Each timing is up to `spread` steps above the least, and none has more decimals than its step.
 data Rounded { decimals: Few, least: Steps, spread: Few, extra: Few }

@@ -99,15 +99,18 @@ test "case 3: a narrow range that takes in ×1 is no change" with test_tabs {
   play(() => {
     (keeper, osprey, _) = fresh_lab()
     (steady, same) = ("100 ".repeat(5), "about the same time as")
-    (v1, v2, badge, words, range) = each(
-      (steady, "100.04 ".repeat(5), "No change", same, "×0.999 and ×1.001"),
-      (steady, "100.2 ".repeat(5), "Slower", "0.2% more time than", "×1.001 and ×1.003"),
-      (about(1000), about(1002), "No change", same, "×0.998 and ×1.006"),
+    fine = "100.001 ".repeat(5)
+    (v1, v2, badge, words, range, is_widened) = each(
+      (steady, "100.04 ".repeat(5), "No change", same, "×0.995 and ×1.005", true),
+      (steady, "100.2 ".repeat(5), "No change", same, "×0.997 and ×1.007", true),
+      (fine, "100.201 ".repeat(5), "Slower", "0.2% more time than", "×1.001 and ×1.003", false),
+      (about(1000), about(1002), "No change", same, "×0.998 and ×1.006", false),
     )
 
     measure_both(keeper, osprey, v1, v2)
     tab = against_v1(keeper, 2)
-    expect said(tab) == [badge, "v2 takes {words} v1", "Likely between {range}"]
+    expect said(tab)[..3] == [badge, "v2 takes {words} v1", "Likely between {range}"]
+    expect tab.is_visible(rounding_line) == is_widened
     expect color(tab) == (if badge == "Slower" { "danger" } else { "" }) and advice(tab) == ""
   })
 }

@@ -111,7 +111,9 @@ def check_verdicts(keeper):
         keeper.send("timings/record", setup_id=setup_id, build=build, timings=timings, note="")
 
     [step], verdict = keeper.send("comparisons/compare", baseline=1, candidate=2)["outcome"]["chain"]
-    assert verdict["badge"] == "no_change" and [it["disagrees"] for it in step["others"]] == [True]
+    assert verdict["badge"] == "too_close" and verdict["is_widened_by_rounding"]
+    assert [round(verdict["range"][end], 3) for end in ["low", "high"]] == [0.934, 1.071]
+    assert [it["disagrees"] for it in step["others"]] == [True]
     _, verdict = keeper.send("comparisons/compare", baseline=1, candidate=3)["outcome"]["chain"]
     setup, wanted = verdict["advice"]["measure"]
     assert (setup["label"], wanted) == ("osprey #1", [{"build": "v2", "count": 4}])

@@ -35,6 +35,11 @@ pub view Chain(pair: Comparison, steps: List<Step>, verdict: Verdict) {
       " {pair.from}"
     </h2>
     if verdict.range is not none { <p class="range">{figures.likely(verdict.range)}</p> }
+    if verdict.is_widened_by_rounding {
+      <p class="muted rounding">
+        "Rounded timings widen this range. Enter more decimals if you have them."
+      </p>
+    }
     <ol class="chain" aria-label="The chain">
       <li class="build">{pair.from}</li>
       for step in steps key step.setup.id {
