@@ -202,6 +202,37 @@ test "no setup is selected for anyone, and a mistake is explained" with test_tab
   })
 }
 
+fn crowded_line(number: Int) -> Text {
+  "Line {number} has more than one number. Put one timing on each line, or all of them on one line."
+}
+
+test "pasted lines with two numbers are refused, by the page and by the server alone"
+    with test_tabs {
+  play(() => {
+    keeper = signed_in("keeper")
+    setup = add_machine(keeper, "heron")
+    (pasted, refusal) = each(
+      ("1 250 µs\n1 260 µs\n1 270 µs", crowded_line(1)),
+      ("1. 12.4\n2. 12.6\n3. 12.5", crowded_line(1)),
+      ("12.4, 12.6\n13", crowded_line(1)),
+      ("12.4\n\n12.6; 12.5", crowded_line(3)),
+      ("\n12.4\n12.6 12.5", crowded_line(3)),
+      ("1 250\nfast", Text("“fast” isn't a timing.")),
+    )
+
+    expect measure(keeper, setup, "v9", pasted) fails e and e.message.starts_with(refusal)
+    tab = keeper.open_tab("/record?build=v9&setup={setup.id}")
+    tab.paste(timings_field, pasted)
+    expect not tab.screen().contains("with a median of")
+    tab.click("Save timings")
+    expect tab.has_text(css("form"), refusal) and tab.value(timings_field) == pasted
+    expect logged(keeper).is_empty() and keeper.send(Server.builds.list()).is_empty()
+
+    tab.type(timings_field, "12.4\n12.6")
+    expect tab.is_visible("2 timings, with a median of 12.5 µs")
+  })
+}
+
 test "a build's name that's typed with other spacing is that build" with test_tabs {
   play(() => {
     keeper = signed_in("keeper")
