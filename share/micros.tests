@@ -27,3 +27,39 @@ test "from 1 to 200 timings are read at once" {
 }
 
 test "a timing reads back as it prints" (value: Micros) { expect read_all("{value}") == [value] }
+
+// ## Lines
+
+table Separator | text: Str {
+  space         | " "
+  tab           | "\t"
+  comma         | ", "
+  semicolon     | ";"
+  unit          | " µs "
+}
+
+table LineEnd | text: Str {
+  unix        | "\n"
+  windows     | "\r\n"
+  old_mac     | "\r"
+}
+
+type Numbers = List<Micros> where it.size <= 3
+data Line { numbers: Numbers, separator: Separator, end: LineEnd }
+type Lines = List<Line> where it.size <= 5
+
+test "what's read is one line's numbers, or else one from each line" (lines: Lines) {
+  var text = ""
+  for line in lines {
+    text.add(line.numbers.map(it => "{it}").join(line.separator.text))
+    text.add("{line.separator.text}{line.end.text}")
+  }
+
+  filled = lines.filter(line => not line.numbers.is_empty())
+  if filled.is_empty() { return }
+  if filled.size > 1 and lines.find_where(line => line.numbers.size > 1) is some(at) {
+    expect read_all(text) fails e and e.message.starts_with("Line {at + 1} has more than one")
+  } else {
+    expect read_all(text) == filled.flat_map(line => line.numbers)
+  }
+}
