@@ -64,6 +64,7 @@ Typical times:
 - A retired machine gets no new setups, and isn't suggested for measurements. Its timings still count, and it can be put back in use.
 - A timing is above 0 and at most a billion microseconds, with up to three decimals. Up to 200 can be entered at once, and one that can't be read stops them all.
 - A comma inside a number is refused, since "1,250" could mean three things.
+- If more than one line has a number, a line with two is refused, whatever separates them. The message names the first such line, counting blank ones. Any other refusal of the timings comes first. Nothing is saved, what was typed stays, and no count or median is shown for it.
 - The median of an even number of timings is halfway between the middle two.
 - Recording a timing under a new name adds that build. The form says so whenever no build has the name, even if that's because one was just renamed.
 - After a save, the form keeps its build, its setup and its note.

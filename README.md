@@ -4,6 +4,8 @@ A speed test log for a trading firm's lab. Developers type in how many microseco
 
 A comparison also says how sure it is. With five timings behind each median it gives a likely range, and it only says Faster or Slower if that leaves out ×1. It points out other setups that disagree, and says what to measure if there are too few timings or it's too close to call. The range is a rule of thumb, which can't see drift between days. In a simulation with 2% noise and five runs each, it still calls identical builds different about one time in 20. It allows for timings having been rounded, and says so where that widens it. The step that they were rounded to is guessed from the values, so 10.000 counts as a whole number.
 
+Timings are typed or pasted one on each line, or all on one line. So several lines such as "1 250 µs" or "1. 12.4" are refused, but "1 250" on its own is still two timings.
+
 A build's screen shows how long it takes: its median on each setup that measured it. The list of builds shows the one from the newest of those setups, and names it.
 
     ADMIN_EMAIL=you@example.com ADMIN_PASSWORD=choose-a-password stet run --watch

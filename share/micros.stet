@@ -77,17 +77,37 @@ pub fn step(values: [Micros]) -> Micros {
 }
 
 // Reads timings such as "12.4, 12.6 13µs". A comma inside a number is refused, since "1,250" could
-// be 1250, 1.25 or two timings.
+// be 1250, 1.25 or two timings. So is a line with two numbers, unless it has them all, since it may
+// be "1 250" or "1. 12.4".
 pub fn read_all(text: Str) -> List<Micros> fails Unreadable {
-  var values = List<Micros>()
-  for word in text.replace(";", " ").words() {
-    number = without_unit(word.strip_suffix(",") else word)
-    if not number.is_empty() { values.push(read_one(number)) }
+  var values = List<Micros>(), line_number = 0, filled_lines = 0
+  var first_crowded: Int? = none
+  for line in text.replace("\r\n", "\n").replace("\r", "\n").split('\n') {
+    line_number += 1
+    on_line = read_line(line)
+    if on_line.size > 0 { filled_lines += 1 }
+    if on_line.size > 1 and first_crowded is none { first_crowded = line_number }
+    values.extend(on_line)
   }
 
   if values.is_empty() { fail Unreadable { message: "Enter at least one timing." } }
   if values.size > max_at_once {
     fail Unreadable { message: "Enter at most {max_at_once} timings at a time." }
+  }
+
+  if filled_lines > 1 and first_crowded is some(number) {
+    advice = "Put one timing on each line, or all of them on one line."
+    fail Unreadable { message: "Line {number} has more than one number. {advice}" }
+  }
+
+  values
+}
+
+fn read_line(line: Str) -> List<Micros> fails Unreadable {
+  var values = List<Micros>()
+  for word in line.replace(";", " ").words() {
+    number = without_unit(word.strip_suffix(",") else word)
+    if not number.is_empty() { values.push(read_one(number)) }
   }
 
   values

@@ -8,7 +8,10 @@ expect median([1_000_000_000, 1_000_000_000]) == 1_000_000_000
 expect step([10, 2000]) == 1 and step([10, 12.5]) == 0.1
 expect step([0.25, 0.5]) == 0.01 and step([10, 10.001, 10]) == 0.001
 
-expect read_all("12.4, 12.6\r\n13µs\t14 us; 0.001") == [12.4, 12.6, 13, 14, 0.001]
+expect read_all("12.4, 12.6 13µs\t14 us; 0.001\r\n") == [12.4, 12.6, 13, 14, 0.001]
+expect read_all("12.4 µs\n\n12.6 µs\n12.5,") == [12.4, 12.6, 12.5]
+expect read_all("\n12.4, 12.6 13µs\n") == [12.4, 12.6, 13]
+expect read_all("1 250") == [1, 250]
 expect read_all("1.25e3") == [1250]
 
 test "what isn't a timing is named, and nothing is read" {
@@ -24,6 +27,7 @@ test "from 1 to 200 timings are read at once" {
   expect read_all(each("", " \n", ", µs")) fails e and e.message == "Enter at least one timing."
   expect read_all("1 ".repeat(200)).size == 200
   expect read_all("1 ".repeat(201)) fails e and e.message.contains("at most 200")
+  expect read_all("1 250\n".repeat(101)) fails e and e.message.contains("at most 200")
 }
 
 test "a timing reads back as it prints" (value: Micros) { expect read_all("{value}") == [value] }

@@ -118,7 +118,7 @@ view RecordScreen(
 
 fn preview(typed: Str) -> Text {
   values = micros.read_all(typed) catch _ {
-    return "Type or paste one for each run, with spaces or new lines between them."
+    return "Type or paste a timing for each run: one on each line, or all on one line."
   }
 
   "{values.size.with_noun("timing", "timings")}, with a median of {figures.time(micros.median(values))}"
