@@ -1,5 +1,5 @@
-import test_tabs { css }
-import server/scenarios { TestClient }
+import test_tabs { BrowserTab, css }
+import server/scenarios { TestClient, wait }
 import ../share/values { MachineId }
 import ./account { signed_in }
 import ./lab { add_build, add_machine, logged, measure, replace_setup }
@@ -101,5 +101,50 @@ test "a build can be chosen though many newer names begin with its own" with tes
     expect tab.texts(css("[role=option] .build")).has("v1")
     tab.press("enter")
     expect tab.value("Baseline") == "v1"
+  })
+}
+
+// ## On a slow connection
+
+type Pick = baseline(Int) | candidate(Int) | swap
+
+// v1 to v4 take 10 to 40 µs, so Compare opens with v3 and v4.
+fn four_builds() -> BrowserTab {
+  keeper = signed_in("keeper")
+  setup = add_machine(keeper, "heron")
+  for n in 1..=4 { measure(keeper, setup, "v{n}", "{10 * n}") }
+  keeper.open_tab("/")
+}
+
+fn choose(tab: BrowserTab, pick: Pick, answered_in: Duration) {
+  tab.set_network(:late_reply(answered_in), only: "comparisons/compare", optional: true)
+  match pick {
+    :baseline(n) => tab.type("Baseline", "v{n}")
+    :candidate(n) => tab.type("Candidate", "v{n}")
+    :swap => tab.click("Swap")
+  }
+
+  if pick is not :swap { tab.press("enter") }
+}
+
+// The two fields, and the sentence if there is one.
+fn shown(tab: BrowserTab) -> List<Text> {
+  [tab.value("Baseline"), tab.value("Candidate")] + tab.texts(css(".verdict"))
+}
+
+test "a second choice doesn't undo one whose answer hasn't come" with test_tabs {
+  play(() => {
+    tab = four_builds()
+    (first, second, expected) = each(
+      (Pick.baseline(1), Pick.candidate(2), ["v1", "v2", "v2 takes 100.0% more time than v1"]),
+      (Pick.candidate(2), Pick.baseline(1), ["v1", "v2", "v2 takes 100.0% more time than v1"]),
+      (Pick.baseline(1), Pick.swap, ["v4", "v1", "v1 takes 75.0% less time than v4"]),
+    )
+
+    choose(tab, first, 2s)
+    expect tab.texts(css(".verdict")) == ["v4 takes 33.3% more time than v3"]
+    choose(tab, second, 2s)
+    wait(10s)
+    expect shown(tab) == expected.map(it => Text(it))
   })
 }
