@@ -1,8 +1,9 @@
+import random
 import test_tabs { BrowserTab, css }
 import server/scenarios { TestClient, wait }
 import ../share/values { MachineId }
 import ./account { signed_in }
-import ./lab { add_build, add_machine, logged, measure, replace_setup }
+import ./lab { Seed, add_build, add_machine, logged, measure, replace_setup }
 import ./machines
 import ./main { play }
 import ./timings
@@ -146,5 +147,41 @@ test "a second choice doesn't undo one whose answer hasn't come" with test_tabs 
     choose(tab, second, 2s)
     wait(10s)
     expect shown(tab) == expected.map(it => Text(it))
+  })
+}
+
+test "the comparison ends as the pair that was chosen last, however slow each reply is" (seed: Seed)
+    with test_tabs {
+  play(() => {
+    tab = four_builds()
+    var rng = random.new(seed), pair = (3, 4), earlier = List<(Int, Int)>()
+    for _ in 0..8 {
+      for _ in 0..rng.between(2, 4) {
+        delay = 100ms * rng.between(1, 30)
+        if rng.below(4) == 0 and earlier.pop() is some(previous) {
+          tab.set_network(:late_reply(delay), only: "comparisons/compare", optional: true)
+          tab.back()
+          pair = previous
+          continue
+        }
+
+        (n, address) = (rng.between(1, 4), tab.address())
+        pick = rng.choice([Pick.baseline(n), :candidate(n), :swap]) else never
+        choose(tab, pick, delay)
+        if tab.address() != address { earlier.push(pair) }
+        pair = match pick {
+          :baseline(_) => (n, pair.1)
+          :candidate(_) => (pair.0, n)
+          :swap => (pair.1, pair.0)
+        }
+
+        wait(100ms * rng.below(10))
+      }
+
+      wait(10s)
+      (from, to) = ("v{pair.0}", "v{pair.1}")
+      expect shown(tab)[..2] == [from, to]
+      if from != to { expect tab.texts(css(".chain .build")) == [from, to] }
+    }
   })
 }
