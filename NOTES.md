@@ -34,6 +34,7 @@ Comparisons:
   4. If the setups are the same throughout, read from that same end. At the first build that differs, the one added later wins.
 - A build's figure on a setup is the median of its timings there, leaving out those that are withdrawn.
 - Asking about two builds the other way round uses the same chain, backward.
+- The comparison that someone ends up with is of the builds that they chose last, however slow the replies are.
 - A suggested measurement can be taken today, and taking it bridges the gap.
 - Faster or Slower is never said unless every median in the chain has at least five timings and the range leaves out ×1.
 - Swapping the builds swaps Faster and Slower, and changes no other badge, disagreement or advice.
@@ -77,6 +78,7 @@ Typical times:
 - A search of the log has at most 600 characters, and its filters at most 4,096 bytes, which is some 400 builds.
 - Cancel or Escape closes a form's dialog and drops what was typed. A click outside it does nothing.
 - Until two builds are chosen, the newest is compared with the one before it.
+- Each choice of a build, and Swap, applies to the pair as it was last chosen, even if its answer hasn't come. The fields change when the answer does.
 - Up to three measurements are suggested: single ones first, and then those that give a shorter chain. On a setup that neither build is chained to, the suggestion is to measure both.
 
 How long a build takes:

@@ -68,6 +68,7 @@ Where the proofs stop:
 
 Only tested:
 - The form sends the build and the setup that it shows, and those are the ones that were last chosen, through any links, Back, Forward and reloads. Drawn walks through the history check that (src/choices.tests).
+- A comparison ends as the pair that was chosen last, however slow each reply is.
 - Everything that the page shows, including a setup's label and status, the builds that a field offers, the log's search and filters, which timings a plot calls wild, and that a comparison, a build's screen and the list of builds fit a phone.
 - Every read of the lab answers with 240,000 timings that have the longest notes, and no query of the log takes much longer than a plain one (test/large_lab.py). The typical times are also timed there, with 2,000 builds.
 - A keeper who has sent 100,000 invitations, which is all that the store takes from one person in a day, can still be disabled (slow/many_invitations.py, which the gate doesn't run). They're withdrawn in one change, so several times as many wouldn't fit in its memory, and it would be refused.

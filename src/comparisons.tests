@@ -150,6 +150,18 @@ test "a second choice doesn't undo one whose answer hasn't come" with test_tabs 
   })
 }
 
+test "nor does one that's made while another screen is loading" with test_tabs {
+  play(() => {
+    tab = four_builds()
+    choose(tab, :baseline(1), 2s)
+    tab.set_network(:late_reply(2s), only: "log/page")
+    tab.click("Log")
+    choose(tab, :candidate(2), 2s)
+    wait(10s)
+    expect shown(tab) == ["v1", "v2", "v2 takes 100.0% more time than v1"]
+  })
+}
+
 test "the comparison ends as the pair that was chosen last, however slow each reply is" (seed: Seed)
     with test_tabs {
   play(() => {

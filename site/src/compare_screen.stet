@@ -15,6 +15,20 @@ view CompareScreen(baseline: BuildId? = none, candidate: BuildId? = none) at "/"
   live known = await Server.builds.list()
   live compared = await Server.comparisons.compare(baseline, candidate)
 
+  // The parameters and the answer lag behind a slow reply, so a choice builds on the address.
+  var asked = (baseline, candidate)
+
+  task follow_address {
+    restart on router.url
+
+    if router.segments().is_empty() { @asked = (in_address("baseline"), in_address("candidate")) }
+  }
+
+  // The server compares the newest two unless it's told otherwise.
+  fn last_chosen() -> (BuildId, BuildId) {
+    (@asked.0 else @known[1].id, @asked.1 else @known[0].id)
+  }
+
   <title>"Compare builds"</title>
   <header>
     <hgroup><h1>"Compare builds"</h1><p>"Only through timings from the same setup."</p></hgroup>
@@ -26,13 +40,13 @@ view CompareScreen(baseline: BuildId? = none, candidate: BuildId? = none) at "/"
         label="Baseline"
         chosen={pair.from}
         known={@known}
-        on.pick={show(value, pair.to_id)}
+        on.pick={show(value, last_chosen().1)}
       />
       <button
         class="icon"
         aria-label="Swap"
         data-tip="Swap"
-        on.click={show(pair.to_id, pair.from_id)}
+        on.click={show(last_chosen().1, last_chosen().0)}
       >
         <Icon name={icons.arrow_left_right}/>
       </button>
@@ -41,7 +55,7 @@ view CompareScreen(baseline: BuildId? = none, candidate: BuildId? = none) at "/"
         label="Candidate"
         chosen={pair.to}
         known={@known}
-        on.pick={show(pair.from_id, value)}
+        on.pick={show(last_chosen().0, value)}
       />
     </div>
     match pair.outcome {
@@ -56,6 +70,8 @@ view CompareScreen(baseline: BuildId? = none, candidate: BuildId? = none) at "/"
     </div>
   }
 }
+
+fn in_address(name: Str) -> BuildId? { BuildId(try router.query(name)?.to_int()) }
 
 fn show(baseline: BuildId, candidate: BuildId) {
   router.push("/?baseline={baseline}&candidate={candidate}")
