@@ -117,15 +117,16 @@ fn four_builds() -> BrowserTab {
   keeper.open_tab("/")
 }
 
-fn choose(tab: BrowserTab, pick: Pick, answered_in: Duration) {
-  tab.set_network(:late_reply(answered_in), only: "comparisons/compare", optional: true)
+fn choose(tab: BrowserTab, pick: Pick, answered_in: Duration, pause: Duration = 0s) {
   match pick {
     :baseline(n) => tab.type("Baseline", "v{n}")
     :candidate(n) => tab.type("Candidate", "v{n}")
-    :swap => tab.click("Swap")
+    :swap => {}
   }
 
-  if pick is not :swap { tab.press("enter") }
+  wait(pause)
+  tab.set_network(:late_reply(answered_in), only: "comparisons/compare", optional: true)
+  if pick is :swap { tab.click("Swap") } else { tab.press("enter") }
 }
 
 // The two fields, and the sentence if there is one.
@@ -162,6 +163,18 @@ test "nor does one that's made while another screen is loading" with test_tabs {
   })
 }
 
+test "an answer that comes while a name is being typed doesn't drop it" with test_tabs {
+  play(() => {
+    tab = four_builds()
+    choose(tab, :baseline(1), 1s)
+    tab.type("Baseline", "v2")
+    wait(1500ms)
+    expect tab.texts(css(".verdict")) == ["v4 takes 300.0% more time than v1"]
+    tab.press("enter")
+    expect shown(tab) == ["v2", "v4", "v4 takes 100.0% more time than v2"]
+  })
+}
+
 test "the comparison ends as the pair that was chosen last, however slow each reply is" (seed: Seed)
     with test_tabs {
   play(() => {
@@ -179,15 +192,13 @@ test "the comparison ends as the pair that was chosen last, however slow each re
 
         (n, address) = (rng.between(1, 4), tab.address())
         pick = rng.choice([Pick.baseline(n), :candidate(n), :swap]) else never
-        choose(tab, pick, delay)
+        choose(tab, pick, delay, pause: 100ms * rng.below(15))
         if tab.address() != address { earlier.push(pair) }
         pair = match pick {
           :baseline(_) => (n, pair.1)
           :candidate(_) => (pair.0, n)
           :swap => (pair.1, pair.0)
         }
-
-        wait(100ms * rng.below(10))
       }
 
       wait(10s)
