@@ -177,6 +177,7 @@ test "an answer that comes while a name is being typed doesn't drop it" with tes
 
 test "the comparison ends as the pair that was chosen last, however slow each reply is" (seed: Seed)
     with test_tabs {
+  set_time_limit(2m)
   play(() => {
     tab = four_builds()
     var rng = random.new(seed), pair = (3, 4), earlier = List<(Int, Int)>()

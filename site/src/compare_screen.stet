@@ -36,7 +36,6 @@ view CompareScreen(baseline: BuildId? = none, candidate: BuildId? = none) at "/"
   if @compared is some(pair) {
     <div class="pickers">
       <BuildPicker
-        key={pair.from}
         label="Baseline"
         chosen={pair.from}
         known={@known}
@@ -51,7 +50,6 @@ view CompareScreen(baseline: BuildId? = none, candidate: BuildId? = none) at "/"
         <Icon name={icons.arrow_left_right}/>
       </button>
       <BuildPicker
-        key={pair.to}
         label="Candidate"
         chosen={pair.to}
         known={@known}
