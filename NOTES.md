@@ -1,7 +1,7 @@
 # Notes
 
 ## Open questions
-- Which time should the list show for a build that several setups have measured? The ticket speaks of one typical time and one machine, but a median across setups would mix timings that SPEC.md keeps apart. So a build's screen has a time for each setup, and the list shows the one from the newest setup, and names it. The setup with the most timings would be steadier, but could be long out of date.
+None.
 
 ## Rules that always hold
 Who may do what:
@@ -84,7 +84,7 @@ Typical times:
 How long a build takes:
 - A build's screen has a typical time for each setup where it has a timing that counts, with the newest setup first. Everyone's timings count, and so do those on a replaced setup or a retired machine.
 - Each says how many timings it rests on, gives the fastest and the slowest unless they're the same, and links to its machine.
-- The list's "Typical time" is the first of those: the one from the setup that was started last, on whatever machine, in use or not. If several setups have one, it says how many.
+- The list's "Typical time" is the first of those: the one from the setup that was started last, on whatever machine, in use or not, which it names. If several setups have one, it says how many.
 - That column can't be sorted, since that would rank timings from different setups, and the list's search doesn't look in it.
 - A build with no timing that counts says "Not measured yet" in both places.
 
