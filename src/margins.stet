@@ -140,4 +140,10 @@ proof fn readings_swap(chain: [Link]) {
     estimate(backward(chain)),
     estimate(chain).map(it => Estimate { forward: it.backward, backward: it.forward }),
   )
+
+  if not rests_on(chain, 5) { return }
+  pairs = chain.map(link => (figure_of(link.from), figure_of(link.to)))
+  turned = backward(chain).map(link => (figure_of(link.from), figure_of(link.to)))
+  prove identical(turned, pairs.reversed().map(((from, to)) => (to, from)))
+  prove identical(pairs, turned.reversed().map(((from, to)) => (to, from)))
 }
