@@ -81,7 +81,7 @@ Only tested:
 - Calls at the same time, and crashes. The races try a sample of the orders that tasks can run in.
 
 ## The page's parts
-It uses Stet's look, data tables, combobox, dialogs, menus, toasts, tooltips and icons. The chain and the dot plots are drawn by hand, since there's no part for charts. A build's typical times are cards and not a data table, since most builds have only a few, and they mustn't be ranked. They all fit the screen, so zoomable is left out. So are tabs, as each screen has an address, and shortcuts and MultiSelect, as there are few commands and each field takes one choice.
+It uses Stet's look, data tables, combobox, dialogs, menus, toasts, tooltips and icons. The chain and the dot plots are drawn by hand, since there's no part for charts. A build's typical times are cards and not a data table, since most builds have only a few, and they mustn't be ranked. They all fit the screen, so zoomable is left out. So are tabs, as each screen has an address, and shortcuts and MultiSelect, as there are few commands and each field takes one choice. The record form keeps its build and setup in the tab's storage (site/src/record_choice.stet), and not with drafts.Autosave, whose draft ends at a save.
 
 ## Putting it online
 For a hosting service, run `stet release --verify --target x86_64-linux-gnu` and then `stet deploy docker`, which adds a Dockerfile and out/backup. Ship everything in out/, and give it these settings. `stet doc DEPLOY BACKUPS` has the rest.
