@@ -1,11 +1,10 @@
 import server/access_test { Customer }
 import server/scenarios { anonymous }
 import server/two_worlds
-import ./account { joined, signed_in }
-import ./lab { add_machine }
+import ./lab { add_machine, invited, joined, signed_in }
 import ./main { play }
-import ./people { invited }
 import ./timings
+import ./people
 
 // Everyone works on the same log, so this is about roles. It finds each export by itself, and fails
 // if a developer can use one that isn't listed below, or someone who has left can use any.

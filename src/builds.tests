@@ -4,8 +4,7 @@ import test_tabs { css }
 import server/saved_state
 import server/scenarios { TestClient }
 import ../share/values { TimingId }
-import ./account { joined, signed_in }
-import ./lab { Seed, add_build, add_machine, logged, measure }
+import ./lab { Seed, add_build, add_machine, joined, logged, measure, signed_in }
 import ./main { play, play_without_page }
 import ./state { empty_state }
 import ./timings

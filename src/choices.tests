@@ -2,8 +2,7 @@
 import random
 import test_tabs { BrowserTab, css, role }
 import server/scenarios { TestClient, wait }
-import ./account { joined, signed_in }
-import ./lab { Seed, add_build, add_machine, logged, measure }
+import ./lab { Seed, add_build, add_machine, joined, logged, measure, signed_in }
 import ./main { play }
 import ./setups { ShownSetup }
 

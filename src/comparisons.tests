@@ -2,8 +2,7 @@ import random
 import test_tabs { BrowserTab, css }
 import server/scenarios { TestClient, wait }
 import ../share/values { MachineId }
-import ./account { signed_in }
-import ./lab { Seed, add_build, add_machine, logged, measure, replace_setup }
+import ./lab { Seed, add_build, add_machine, logged, measure, replace_setup, signed_in }
 import ./machines
 import ./main { play }
 import ./timings

@@ -4,9 +4,8 @@ import random
 import server/scenarios { TestClient, kill, start }
 import ../share/micros { Micros }
 import ../share/values { BuildId, MachineId, SetupId, TimingId }
-import ./account { signed_in }
 import ./comparisons { Comparison, Step, Verdict }
-import ./lab { add_build, add_machine, latest_setup, replace_setup }
+import ./lab { add_build, add_machine, latest_setup, replace_setup, signed_in }
 import ./machines
 import ./main { play }
 import ./margins { Badge, Range }

@@ -3,12 +3,13 @@ import calls { ExportCall }
 import random
 import tasks
 import test_tabs { css }
-import server/scenarios { TestClient, anonymous, checkpoint, kill, start, wait }
-import ./account { UserName, joined, mailed_code, signed_in }
+import server/scenarios { anonymous, checkpoint, kill, start, wait }
+import ./account
+import ./lab { accept, accepting, id_of, invite, invited, inviting, listed, signed_in }
 import ./main { play, play_without_page }
-import ./people { id_of, invited, listed }
 import ./reset
 import ./roles { Role }
+import ./people
 
 with scenarios
 
@@ -26,21 +27,6 @@ fn Removal.undoing(self, id: Text) -> ExportCall<()> {
     :disabled => Server.people.set_disabled(id, false)
     :demoted => Server.people.set_role(id, :keeper)
   }
-}
-
-fn inviting(name: Str, role: Role = :developer) -> ExportCall<()> {
-  Server.people.invite(UserName(name), "{name.lower_ascii()}@example.com", role)
-}
-
-// Returns the code in their link.
-fn invite(keeper: TestClient, name: Str, role: Role = :developer) -> Text {
-  since = checkpoint()
-  keeper.send(inviting(name, role))
-  mailed_code(name, since)
-}
-
-pub fn accept(code: Text) {
-  anonymous().send(Server.reset.set_password(code, "a-password"))
 }
 
 test "disabling or demoting a keeper withdraws their open invitations for good" with test_tabs {
@@ -117,7 +103,7 @@ test "someone who accepts while their sender is being put out is either in or go
     (keeper, (kim, kim_id)) = (signed_in("keeper"), invited("Kim", :keeper))
     (code, removal, order) = (invite(kim, "Cy"), each(Removal.all), each([0, 1], [1, 0]))
     replies = simulate(only: [], () => tasks.map(order, i => match i {
-      0 => anonymous().post_call(Server.reset.set_password(code, "a-password"))
+      0 => anonymous().post_call(accepting(code))
       else => keeper.post_call(removal.making(kim_id))
     }))
 

@@ -1,16 +1,99 @@
-// Helpers that fill the lab in a scene.
-import calls { Seen }
+// The helpers that scenes share.
+//
+// `Server.FILE.NAME(…)` makes the call that the page would. A client's `send` sends it and returns
+// the result, or fails as it would on the page. `post_call` returns the whole reply. A helper whose
+// name ends in "ing" only makes a call, for a test to send in either way.
+import calls { Edit, ExportCall, Seen }
+import test_tabs { BrowserTab }
 import extra/data_table { Query }
-import server/scenarios { TestClient }
-import ../share/values { BuildId, MachineId, SetupId }
+import server/scenarios {
+  Checkpoint, TestClient, anonymous, as_user, becomes_true, checkpoint, last_as_reply,
+}
+import ../share/values { BuildId, MachineId }
+import ./account { UserName }
 import ./builds
 import ./log { Entry }
 import ./machines
+import ./people
+import ./reset
+import ./roles { Role }
 import ./setups { ShownSetup }
 import ./timings
 
 // A drawn scene on the page can take seconds, so only so many are tried.
 pub type Seed = u32 where it < 16
+
+// ## People
+
+const password = "a-password"
+
+// The settings in `play` add a keeper, who is `signed_in("keeper")`.
+pub fn signed_in(name: Str) -> TestClient {
+  signing_in = Server.account.sign_in("{name}@example.com", password)
+  as_user(name).with_login(anonymous().post_call(signing_in))
+}
+
+pub fn sign_in_by_form(tab: BrowserTab, name: Str, typed_password: Str = password) {
+  tab.type("Email", "{name}@example.com")
+  tab.type("Password", typed_password)
+  tab.click("Sign in")
+}
+
+// Returns a developer who has accepted the keeper's invitation.
+pub fn joined(name: Str) -> TestClient { invited(name).0 }
+
+// The same in any role, and with their account's id.
+pub fn invited(name: Str, role: Role = :developer) -> (TestClient, Text) {
+  keeper = signed_in("keeper")
+  accept(invite(keeper, name, role))
+  (signed_in(name), id_of(keeper, name))
+}
+
+// Their mailbox is their name, unless another is given.
+pub fn inviting(name: Str, role: Role = :developer, mailbox: Str? = none) -> ExportCall<()> {
+  Server.people.invite(UserName(name), "{(mailbox else name).lower_ascii()}@example.com", role)
+}
+
+// Returns the code in their link.
+pub fn invite(keeper: TestClient, name: Str, role: Role = :developer) -> Text {
+  since = checkpoint()
+  keeper.send(inviting(name, role))
+  mailed_code(name, since)
+}
+
+// Returns the code that ends the link at the top of the newest mail to them.
+pub fn mailed_code(name: Str, since: Checkpoint) -> Text {
+  to_them: Text = "MAIL {name.lower_ascii()}@example.com"
+  expect becomes_true(20s, () => not since.outgoing_calls(to_them).is_empty())
+  link = copy last_as_reply(since.outgoing_calls(to_them)).body.lines()[0]
+  Text(link.cut('#').1 else panic("the mail has no link"))
+}
+
+pub fn accepting(code: Text) -> ExportCall<()> { Server.reset.set_password(code, password) }
+
+pub fn accept(code: Text) { anonymous().send(accepting(code)) }
+
+pub fn renaming_self(was: Str, now: Str) -> ExportCall<UserName> {
+  Server.account.rename(Edit.of(UserName(was), UserName(now)))
+}
+
+pub fn rename_self(person: TestClient, name: Str) {
+  _ = person.send(renaming_self(person.send(Server.account.my_name()), name))
+}
+
+// Finds them by their address, so it doesn't matter what they're called now.
+pub fn id_of(keeper: TestClient, name: Str) -> Text {
+  everyone = keeper.send(Server.people.list())
+  found = everyone.first_where(it => it.email.equals_no_case_ascii("{name}@example.com"))
+  copy (found else panic("not listed")).id
+}
+
+// The names under People, in the order that they were added.
+pub fn listed(keeper: TestClient) -> List<Text> {
+  keeper.send(Server.people.list()).map(person => copy person.name)
+}
+
+// ## Machines, builds and timings
 
 // Returns the new machine's first setup.
 pub fn add_machine(keeper: TestClient, name: Str) -> ShownSetup {

@@ -2,9 +2,8 @@ import random
 import test_tabs { css }
 import server/scenarios
 import ../share/values { Name, Note }
-import ./account { joined, signed_in }
 import ./comparisons
-import ./lab { add_build, add_machine, logged, measure }
+import ./lab { add_build, add_machine, joined, logged, measure, signed_in }
 import ./main { play, play_with_little_memory }
 import ./timings
 

@@ -1,7 +1,6 @@
 import test_tabs { css }
 import server/scenarios { anonymous }
-import ./account { joined, signed_in }
-import ./lab { add_machine, replace_setup }
+import ./lab { add_machine, joined, replace_setup, signed_in }
 import ./main { play }
 import ./state { empty_state }
 

@@ -1,48 +1,38 @@
 // People's names.
-import calls { Edit, ExportCall }
+import calls
 import random
 import tasks
 import test_tabs { css }
-import server/scenarios { TestClient, anonymous, checkpoint, start, wait }
-import ./account { UserName, joined, mailed_code, signed_in }
+import server/scenarios { checkpoint, start, wait }
+import ./account
+import ./lab {
+  accept, id_of, invite, invited, inviting, joined, listed, rename_self, renaming_self, signed_in,
+}
 import ./main { play, play_without_page }
-import ./people { id_of, invited, listed }
-import ./reset
+import ./people
 
 with scenarios
 
 const taken = "Someone else has that name."
 const unseen = "Enter a name that shows."
 
-fn renaming(was: Str, now: Str) -> ExportCall<UserName> {
-  Server.account.rename(Edit.of(UserName(was), UserName(now)))
-}
-
-pub fn rename(person: TestClient, name: Str) {
-  _ = person.send(renaming(person.send(Server.account.my_name()), name))
-}
-
-fn invite(keeper: TestClient, name: Str, mailbox: Str) {
-  keeper.send(Server.people.invite(UserName(name), "{mailbox}@example.com", :developer))
-}
-
 test "nobody takes another's name, even a disabled person's, but they can respell their own" {
   play(() => {
     (ann, (_, bob_id)) = (joined("Ann"), invited("Bob"))
     for name in ["Lab keeper", "labkeeper", " BOB "] {
-      expect rename(ann, name) fails e and e.message == taken
+      expect rename_self(ann, name) fails e and e.message == taken
     }
 
-    expect rename(ann, "\u{ad}") fails e and e.message == unseen
+    expect rename_self(ann, "\u{ad}") fails e and e.message == unseen
 
     // A zero-width space isn't even a UserName, so only a raw call can send it.
     body = `{"name": {"was": "Ann", "now": "\u200b"}}`
     expect ann.post("/_calls/account/rename", body).contains("Enter a name of up to")
     expect ann.send(Server.account.my_name()) == "Ann"
-    rename(ann, "ANN")
+    rename_self(ann, "ANN")
     expect ann.send(Server.account.my_name()) == "ANN"
     signed_in("keeper").send(Server.people.set_disabled(bob_id, true))
-    expect rename(ann, "Bob") fails e and e.message == taken
+    expect rename_self(ann, "Bob") fails e and e.message == taken
   })
 }
 
@@ -50,27 +40,26 @@ test "an invitation needs a free name, and holds it until it's withdrawn" {
   play(() => {
     (keeper, _, bob) = (signed_in("keeper"), joined("Ann"), joined("Bob"))
     since = checkpoint()
-    expect invite(keeper, "ann", "new") fails e and e.message == taken
-    expect invite(keeper, "\u{ad}", "new") fails e and e.message == unseen
+    expect keeper.send(inviting("ann", mailbox: "new")) fails e and e.message == taken
+    expect keeper.send(inviting("\u{ad}", mailbox: "new")) fails e and e.message == unseen
     wait(1m)
     expect listed(keeper) == ["Lab keeper", "Ann", "Bob"]
     expect since.outgoing_calls("MAIL").is_empty()
 
-    for _ in 0..2 { invite(keeper, "Cy", "cy") }
-    expect rename(bob, "Cy") fails e and e.message == taken
+    for _ in 0..2 { keeper.send(inviting("Cy")) }
+    expect rename_self(bob, "Cy") fails e and e.message == taken
     keeper.send(Server.people.withdraw(id_of(keeper, "cy")))
-    rename(bob, "Cy")
+    rename_self(bob, "Cy")
     expect listed(keeper) == ["Lab keeper", "Ann", "Cy"]
   })
 }
 
 test "an invitation's link still works after it was refused another's name" {
   play(() => {
-    (keeper, since) = (signed_in("keeper"), checkpoint())
-    invite(keeper, "Cy", "cy")
-    code = mailed_code("cy", since)
-    expect invite(keeper, "Lab keeper", "cy") fails e and e.message == taken
-    anonymous().send(Server.reset.set_password(code, "a-password"))
+    keeper = signed_in("keeper")
+    code = invite(keeper, "Cy")
+    expect keeper.send(inviting("Lab keeper", mailbox: "cy")) fails e and e.message == taken
+    accept(code)
     expect signed_in("cy").send(Server.account.my_name()) == "Cy"
   })
 }
@@ -84,9 +73,9 @@ test "a keeper who's added at a start gets the first free name" {
   play(() => {
     (first, ann) = (signed_in("keeper"), joined("Ann"))
     expect name_after_start_as("second") == "Lab keeper 2"
-    rename(ann, "LABKEEPER3")
+    rename_self(ann, "LABKEEPER3")
     expect name_after_start_as("third") == "Lab keeper 4"
-    rename(first, "Kim")
+    rename_self(first, "Kim")
     expect name_after_start_as("fourth") == "Lab keeper"
     expect name_after_start_as("second") == "Lab keeper 2"
   })
@@ -97,9 +86,9 @@ test "when three people are given one name at once, only one gets it" {
     (keeper, ann, bob) = (signed_in("keeper"), joined("Ann"), joined("Bob"))
     order = each([0, 1, 2], [1, 2, 0], [2, 0, 1])
     replies = simulate(only: [], () => tasks.map(order, i => match i {
-      0 => ann.post_call(renaming("Ann", "Cy"))
-      1 => bob.post_call(renaming("Bob", "c y"))
-      else => keeper.post_call(Server.people.invite("CY", "cy@example.com", :developer))
+      0 => ann.post_call(renaming_self("Ann", "Cy"))
+      1 => bob.post_call(renaming_self("Bob", "c y"))
+      else => keeper.post_call(inviting("CY"))
     }))
 
     expect replies.map(reply => reply.status()).sorted() == [200, 400, 400]
@@ -125,9 +114,9 @@ test "after any history, a name is refused just if it's blank or another's" (see
 
       is_free = names.all((other, held) => other == mailbox or plain(held) != plain(name))
       reply = if members.get(person) is some(member) {
-        member.post_call(renaming(names.get(mailbox) else never, name))
+        member.post_call(renaming_self(names.get(mailbox) else never, name))
       } else {
-        keeper.post_call(Server.people.invite(UserName(name), "{mailbox}@example.com", :developer))
+        keeper.post_call(inviting(name, mailbox: mailbox))
       }
 
       expect reply.status() == (if is_free and plain(name) != "" { 200 } else { 400 })

@@ -1,31 +1,8 @@
 import tasks
 import test_tabs { open_tab }
-import server/scenarios { TestClient, anonymous, checkpoint }
-import ./account { mailed_code, signed_in }
+import server/scenarios { checkpoint }
+import ./lab { accept, id_of, invited, inviting, mailed_code, signed_in }
 import ./main { play, play_without_page }
-import ./people
-import ./reset
-import ./roles { Role }
-
-// Returns someone whom the keeper has invited, and their account's id.
-pub fn invited(name: Str, role: Role = :developer) -> (TestClient, Text) {
-  (keeper, since) = (signed_in("keeper"), checkpoint())
-  keeper.send(Server.people.invite(name, "{name.lower_ascii()}@example.com", role))
-  anonymous().send(Server.reset.set_password(mailed_code(name, since), "a-password"))
-  (signed_in(name), id_of(keeper, name))
-}
-
-// Finds them by their address, so it doesn't matter what they're called now.
-pub fn id_of(keeper: TestClient, name: Str) -> Text {
-  everyone = keeper.send(Server.people.list())
-  found = everyone.first_where(it => it.email.equals_no_case_ascii("{name}@example.com"))
-  copy (found else panic("not listed")).id
-}
-
-// The names under People, in the order that they were added.
-pub fn listed(keeper: TestClient) -> List<Text> {
-  keeper.send(Server.people.list()).map(person => copy person.name)
-}
 
 test "a keeper invites someone as a keeper, demotes them, and disables them"
     with scenarios, test_tabs {
@@ -37,7 +14,7 @@ test "a keeper invites someone as a keeper, demotes them, and disables them"
     office.type("Their email", "ann@example.com")
     office.type("Their role", "keeper")
     office.click("Invite")
-    anonymous().send(Server.reset.set_password(mailed_code("ann", since), "a-password"))
+    accept(mailed_code("ann", since))
 
     ann = signed_in("ann")
     expect ann.send(Server.people.list()).size == 2
@@ -53,8 +30,7 @@ test "a keeper invites someone as a keeper, demotes them, and disables them"
 test "a developer can't invite anyone, or make themselves a keeper" with scenarios {
   play(() => {
     (ann, ann_id) = invited("ann")
-    inviting = Server.people.invite("cy", "cy@example.com", :developer)
-    expect ann.send(inviting) fails e and e.kind is :forbidden
+    expect ann.send(inviting("cy")) fails e and e.kind is :forbidden
     expect ann.send(Server.people.set_role(ann_id, :keeper)) fails e and e.kind is :forbidden
   })
 }

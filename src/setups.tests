@@ -1,8 +1,7 @@
 import tasks
 import test_tabs { css }
 import server/scenarios
-import ./account { joined, signed_in }
-import ./lab { add_machine, latest_setup, replace_setup }
+import ./lab { add_machine, joined, latest_setup, replace_setup, signed_in }
 import ./machines
 import ./main { play, play_without_page }
 

@@ -2,8 +2,7 @@
 import test_tabs { BrowserTab, css }
 import server/scenarios { TestClient }
 import ../share/values { MachineId }
-import ./account { signed_in }
-import ./lab { add_build, add_machine, latest_setup, logged, measure, replace_setup }
+import ./lab { add_build, add_machine, latest_setup, logged, measure, replace_setup, signed_in }
 import ./main { play }
 import ./timings
 

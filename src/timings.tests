@@ -3,10 +3,11 @@ import tasks
 import test_tabs { css }
 import server/scenarios { TestClient, anonymous, kill, start, wait }
 import ../share/values { MachineId }
-import ./account { joined, signed_in }
-import ./lab { Seed, add_machine, latest_setup, logged, measure, replace_setup }
+import ./lab {
+  Seed, add_machine, invited, joined, latest_setup, logged, measure, replace_setup, signed_in,
+}
 import ./main { play, play_without_page }
-import ./people { invited }
+import ./people
 
 with scenarios
 

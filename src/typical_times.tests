@@ -3,8 +3,7 @@ import calls { Edit }
 import test_tabs { BrowserTab, css }
 import server/scenarios { TestClient, anonymous }
 import ../share/values { TimingId }
-import ./account { joined, signed_in }
-import ./lab { add_build, add_machine, measure, replace_setup }
+import ./lab { add_build, add_machine, joined, measure, replace_setup, signed_in }
 import ./machines
 import ./main { play }
 import ./timings

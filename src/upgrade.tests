@@ -5,14 +5,14 @@
 import calls { Edit }
 import server/scenarios
 import ../share/values { BuildId, MachineId, TimingId }
-import ./account { signed_in }
 import ./builds { Details }
-import ./invitations { accept }
-import ./lab { latest_setup, logged, measure }
+import ./lab {
+  accept, id_of, inviting, latest_setup, listed, logged, measure, rename_self, signed_in,
+}
 import ./main { play_on }
-import ./names { rename }
-import ./people { id_of, listed }
 import ./timings
+import ./people
+import ./account
 
 with scenarios
 
@@ -24,14 +24,14 @@ test "two people who shared a name keep it, until one gives it up" {
     (keeper, ann, amy) = (signed_in("keeper"), signed_in("ann"), signed_in("amy"))
     expect listed(keeper) == ["Lab keeper", "Kim", "Ann", "Ann", "Bob", "Cy"]
     for person in [ann, amy] {
-      rename(person, "Ann")
+      rename_self(person, "Ann")
       measure(person, latest_setup(keeper, MachineId(1)), "v1", "11")
     }
 
     expect logged(keeper).map(entry => entry.author) == ["Ann", "Ann", "Bob", "Ann"]
-    expect rename(signed_in("bob"), "Ann") fails e and e.kind is :invalid
-    for name in ["ANN", "Amy"] { rename(amy, name) }
-    expect rename(amy, "Ann") fails e and e.kind is :invalid
+    expect rename_self(signed_in("bob"), "Ann") fails e and e.kind is :invalid
+    for name in ["ANN", "Amy"] { rename_self(amy, name) }
+    expect rename_self(amy, "Ann") fails e and e.kind is :invalid
   })
 }
 
@@ -60,7 +60,7 @@ test "an earlier invitation outlasts its sender" {
 test "once it's sent again, its sender is known" {
   play_on(old_lab, () => {
     keeper = signed_in("keeper")
-    signed_in("kim").send(Server.people.invite("Cy", "cy@example.com", :developer))
+    signed_in("kim").send(inviting("Cy"))
     keeper.send(Server.people.set_disabled(id_of(keeper, "kim"), true))
     expect not listed(keeper).has("Cy")
     expect accept(cys_code) fails _

@@ -3,8 +3,7 @@ import test_tabs { BrowserTab, css }
 import extra/data_table { Query }
 import server/scenarios { TestClient }
 import ../share/micros { Micros }
-import ./account { signed_in }
-import ./lab { add_build, add_machine, measure, replace_setup }
+import ./lab { add_build, add_machine, measure, replace_setup, signed_in }
 import ./log
 import ./machines
 import ./main { play }
