@@ -1,4 +1,5 @@
-import ./chains { Drawn, Small, lab_in_rows, lab_of, sample_of }
+import ../share/samples { sample_of }
+import ./chains { Drawn, Small, lab_in_rows, lab_of }
 
 test "each bridge gives the chain it promises, and has no needless measurement" (
   drawn: List<Drawn>,

@@ -4,7 +4,10 @@ import test_tabs { css }
 import server/saved_state
 import server/scenarios { TestClient }
 import ../share/values { TimingId }
-import ./lab { Seed, add_build, add_machine, joined, logged, measure, signed_in }
+import ./lab {
+  Seed, add_build, add_machine, joined, logged, measure, renaming_build, restoring, signed_in,
+  timings_field, withdrawing,
+}
 import ./main { play, play_without_page }
 import ./state { empty_state }
 import ./timings
@@ -33,7 +36,7 @@ test "no two builds have one name" {
     ann = joined("ann")
     (_, v2) = (add_build(ann, "v1"), add_build(ann, "v2"))
     expect add_build(ann, "V1 ") fails e and e.message == "There's already a build called v1."
-    expect ann.send(renaming(v2, "v2", "v1")) fails e
+    expect ann.send(renaming_build(v2, "v2", "v1")) fails e
       and e.message == "There's already a build called v1."
   })
 }
@@ -44,11 +47,11 @@ test "spacing doesn't make another name, but a build's own can be respaced" {
     (first, other) = (add_build(ann, "lab 1"), add_build(ann, "v2"))
     for name in ["lab  1", "lab1", "LAB\u{a0}1"] {
       expect add_build(ann, name) fails e and e.message == "There's already a build called lab 1."
-      expect ann.send(renaming(other, "v2", Name(name))) fails e
+      expect ann.send(renaming_build(other, "v2", Name(name))) fails e
         and e.message == "There's already a build called lab 1."
     }
 
-    expect ann.send(renaming(first, "lab 1", "Lab1")).name == "Lab1"
+    expect ann.send(renaming_build(first, "lab 1", "Lab1")).name == "Lab1"
   })
 }
 
@@ -58,7 +61,7 @@ test "when one name is given three times at once, only one build gets it" {
     id = add_build(keeper, "v1")
     order = each([0, 1, 2], [1, 2, 0], [2, 0, 1])
     replies = simulate(only: [], () => tasks.map(order, i => match i {
-      0 => keeper.post_call(renaming(id, "v1", "rc 1"))
+      0 => keeper.post_call(renaming_build(id, "v1", "rc 1"))
       1 => keeper.post_call(Server.builds.add(Details { name: "rc1", note: "" }))
       else => keeper.post_call(Server.builds.add(Details { name: "RC  1", note: "" }))
     }))
@@ -87,8 +90,8 @@ test "only its author or a keeper edits a build" with test_tabs {
   play(() => {
     (id, bo) = (add_build(joined("ann"), "v1"), joined("bo"))
     expect not bo.open_tab("/builds/{id}").is_visible("Edit")
-    expect bo.send(renaming(id, "v1", "v2")) fails e and e.kind is :forbidden
-    expect signed_in("keeper").send(renaming(id, "v1", "v2")).name == "v2"
+    expect bo.send(renaming_build(id, "v1", "v2")) fails e and e.kind is :forbidden
+    expect signed_in("keeper").send(renaming_build(id, "v1", "v2")).name == "v2"
   })
 }
 
@@ -100,16 +103,16 @@ test "once someone else has measured a build, its author edits only its note" {
     (setup, id) = (add_machine(keeper, "osprey"), BuildId(1))
     measure(ann, setup, "v1x", "10 10 10")
     measure(bob, setup, "another", "10")
-    expect ann.send(renaming(id, "v1x", "v1")).name == "v1"
+    expect ann.send(renaming_build(id, "v1x", "v1")).name == "v1"
     measure(each(copy bob, copy keeper), setup, "v1", "10")
-    for is_withdrawn in [false, true] {
-      keeper.send(Server.timings.set_withdrawn(TimingId(5), is_withdrawn))
+    for change in [restoring(TimingId(5)), withdrawing(TimingId(5))] {
+      keeper.send(change)
       for name in ["v0", "V1", "v1 "] {
-        expect ann.send(renaming(id, "v1", Name(name))) fails e and e.message == fixed_name
+        expect ann.send(renaming_build(id, "v1", Name(name))) fails e and e.message == fixed_name
       }
     }
 
-    expect keeper.send(renaming(id, "v1", "v0")).name == "v0"
+    expect keeper.send(renaming_build(id, "v1", "v0")).name == "v0"
     noted = Details { name: "v0", note: "Faster" }
     _ = ann.send(Server.builds.update(id, Edit.of(Details { ..noted, note: "" }, noted)))
     expect details_of(ann, id) == noted
@@ -122,7 +125,7 @@ test "a rename at the same time as a colleague's timing never takes that timing 
     (setup, id) = (add_machine(signed_in("keeper"), "osprey"), add_build(ann, "v1"))
     order = each([0, 1], [1, 0])
     _ = simulate(only: [], () => tasks.map(order, i => match i {
-      0 => ann.post_call(renaming(id, "v1", "v2"))
+      0 => ann.post_call(renaming_build(id, "v1", "v2"))
       else => bob.post_call(Server.timings.record(setup.id, "v1", "10", ""))
     }))
 
@@ -187,13 +190,6 @@ fn details_of(reader: TestClient, id: BuildId) -> Details {
   Details { name: build.name, note: build.note }
 }
 
-fn renaming(id: BuildId, was: Name, now: Name) -> calls.ExportCall<Details> {
-  Server.builds.update(
-    id,
-    Edit.of(Details { name: was, note: "" }, Details { name: now, note: "" }),
-  )
-}
-
 // With so few letters, most names are part of others.
 fn drawn_name(edit rng: random.Rng) -> Text {
   letters = List.filled_by(rng.between(1, 3), _ => Text(rng.choice(["a", "á", "1"]) else never))
@@ -233,9 +229,9 @@ test "the record form says so if its suggested build has been renamed meanwhile"
     (first, _) = (add_build(keeper, "v1"), add_build(keeper, "v2"))
     tab = keeper.open_tab("/")
     tab.click("Record v1 on osprey #1")
-    tab.type("Timings in microseconds", "10")
+    tab.type(timings_field, "10")
     expect not tab.screen().contains(new_build_notice)
-    _ = keeper.send(renaming(first, "v1", each("v1.0", "first")))
+    _ = keeper.send(renaming_build(first, "v1", each("v1.0", "first")))
     scenarios.wait(5s)
     expect tab.screen().contains(new_build_notice)
   })
@@ -266,7 +262,7 @@ test "a build isn't given a name that doesn't show" {
     (setup, id) = (add_machine(keeper, "osprey"), add_build(keeper, "v1"))
     (name, refusal) = (each("\u{ad}", "\u{200e} \u{1}"), "Enter a name that shows.")
     expect add_build(keeper, name) fails e and e.message == refusal
-    expect keeper.send(renaming(id, "v1", Name(name))) fails e and e.message == refusal
+    expect keeper.send(renaming_build(id, "v1", Name(name))) fails e and e.message == refusal
     expect measure(keeper, setup, name, "10") fails e and e.message == refusal
   })
 }

@@ -1,10 +1,6 @@
 import random
 import ../share/micros { Micros }
-import ../share/samples { chain_ratio }
-
-pub fn sample_of(build: Int, setup: Int, values: [Micros] = [1]) -> Sample {
-  Sample { build_id: BuildId(build), setup_id: SetupId(setup), values: copy values }
-}
+import ../share/samples { chain_ratio, sample_of }
 
 fn setups_used(lab: [Sample], from: Int, to: Int) -> List<Int> {
   chain = shortest(lab, BuildId(from), BuildId(to)) else panic("there's no chain")

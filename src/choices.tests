@@ -2,28 +2,13 @@
 import random
 import test_tabs { BrowserTab, css, role }
 import server/scenarios { TestClient, wait }
-import ./lab { Seed, add_build, add_machine, joined, logged, measure, signed_in }
+import ./lab { Lab, Seed, fresh_lab, has_chosen, logged, measure, save_timings, timings_field }
 import ./main { play }
 import ./setups { ShownSetup }
 
 with scenarios
 
-const timings_field = "Timings in microseconds"
-
-// Gives Ann, osprey #1 and heron #1. The builds are v1 and v2.
-fn fresh_lab() -> (TestClient, ShownSetup, ShownSetup) {
-  (keeper, ann) = (signed_in("keeper"), joined("Ann"))
-  for name in ["v1", "v2"] { _ = add_build(ann, name) }
-  (osprey, heron) = (add_machine(keeper, "osprey"), add_machine(keeper, "heron"))
-  (ann, osprey, heron)
-}
-
 fn select(tab: BrowserTab, setup: ShownSetup) { tab.type("Setup", "{setup.label} (current)") }
-
-fn save(tab: BrowserTab, timings: Str) {
-  tab.type(timings_field, timings)
-  tab.click("Save timings")
-}
 
 type Return = by_reload | from_log
 
@@ -37,10 +22,6 @@ fn come_back(tab: BrowserTab, way: Return) {
   }
 }
 
-fn has_chosen(tab: BrowserTab, build: Str, setup: ShownSetup) -> Bool {
-  tab.value("Build") == build and tab.value("Setup") == "{setup.id}"
-}
-
 // Every timing, with the oldest first.
 fn saved(reader: TestClient) -> List<Text> {
   logged(reader).reversed().map(it => "{it.micros.to_int(:down)} for {it.build} on {it.setup}")
@@ -48,7 +29,7 @@ fn saved(reader: TestClient) -> List<Text> {
 
 test "case 1: typed timings come back with the setup that was selected last" with test_tabs {
   play(() => {
-    (ann, osprey, heron) = fresh_lab()
+    Lab { ann, osprey, heron, .. } = fresh_lab(build_count: 2)
     measure(ann, heron, "v1", "10")
     measure(ann, heron, "v2", "20")
     tab = ann.open_tab("/")
@@ -67,7 +48,7 @@ test "case 1: typed timings come back with the setup that was selected last" wit
 test "case 2: Back and a reload keep the last setup, and a link that names one changes it"
     with test_tabs {
   play(() => {
-    (ann, osprey, heron) = fresh_lab()
+    Lab { ann, osprey, heron, .. } = fresh_lab(build_count: 2)
     tab = ann.open_tab("/record")
     select(tab, heron)
     tab.click("Record")
@@ -78,7 +59,7 @@ test "case 2: Back and a reload keep the last setup, and a link that names one c
 
     for (build, timing) in [("v1", "10"), ("v2", "20")] {
       tab.type("Build", build)
-      save(tab, timing)
+      save_timings(tab, timing)
     }
 
     expect saved(ann) == ["10 for v1 on osprey #1", "20 for v2 on osprey #1"]
@@ -91,15 +72,15 @@ test "case 2: Back and a reload keep the last setup, and a link that names one c
 
 test "case 3: the form doesn't go back to the build that it was opened for" with test_tabs {
   play(() => {
-    (ann, _, heron) = fresh_lab()
+    Lab { ann, heron, .. } = fresh_lab(build_count: 2)
     tab = ann.open_tab("/builds/2")
     tab.click("Record timings")
     select(tab, heron)
-    save(tab, "21")
+    save_timings(tab, "21")
     tab.type("Build", "v1")
-    save(tab, "22")
+    save_timings(tab, "22")
     come_back(tab, each(:by_reload, :from_log))
-    save(tab, "23")
+    save_timings(tab, "23")
     expect saved(ann) == ["21 for v2 on heron #1", "22 for v1 on heron #1", "23 for v1 on heron #1"]
 
     tab.type(timings_field, "24")
@@ -112,7 +93,7 @@ test "case 3: the form doesn't go back to the build that it was opened for" with
 
 test "typing comes back with a build and a setup that were changed for it" with test_tabs {
   play(() => {
-    (ann, osprey, heron) = fresh_lab()
+    Lab { ann, osprey, heron, .. } = fresh_lab(build_count: 2)
     tab = ann.open_tab("/record?build=v1&setup={osprey.id}")
     tab.type("Build", "v2")
     select(tab, heron)
@@ -124,7 +105,7 @@ test "typing comes back with a build and a setup that were changed for it" with 
 
 test "timings that were left don't come back once a link has chosen another build" with test_tabs {
   play(() => {
-    (ann, _, heron) = fresh_lab()
+    Lab { ann, heron, .. } = fresh_lab(build_count: 2)
     var tab = ann.open_tab("/record?build=v1&setup={heron.id}")
     tab.type(timings_field, "21")
     if each(false, true) {
@@ -145,7 +126,7 @@ test "timings that were left don't come back once a link has chosen another buil
 // Only a real browser keeps a page that was left, and wakes it at Back.
 test "a page that Back wakes has what was chosen since" with test_tabs {
   play(() => {
-    (ann, osprey, heron) = fresh_lab()
+    Lab { ann, osprey, heron, .. } = fresh_lab(build_count: 2)
     tab = ann.open_tab("/record")
     expect not tab.overflows_horizontally(css("html"))  // This moves the test to Chromium.
     select(tab, osprey)
@@ -161,7 +142,7 @@ test "a page that Back wakes has what was chosen since" with test_tabs {
 
 test "each tab has its own choice" with test_tabs {
   play(() => {
-    (ann, osprey, heron) = fresh_lab()
+    Lab { ann, osprey, heron, .. } = fresh_lab(build_count: 2)
     one = ann.open_tab("/record?build=v1&setup={osprey.id}")
     other = ann.open_tab("/record?build=v2&setup={heron.id}")
     one.reload()
@@ -172,13 +153,13 @@ test "each tab has its own choice" with test_tabs {
 
 test "the form asks again for a choice that the browser couldn't store" with test_tabs {
   play(() => {
-    (ann, osprey, heron) = fresh_lab()
+    Lab { ann, osprey, heron, .. } = fresh_lab(build_count: 2)
     tab = ann.open_tab("/record?build=v1&setup={osprey.id}")
     tab.set_storage_full(true)
     select(tab, heron)
     tab.reload()
     expect tab.value("Build") == "" and tab.value("Setup") == "0"
-    save(tab, "21")
+    save_timings(tab, "21")
     expect tab.screen().contains("Enter a build's name") and saved(ann).is_empty()
   })
 }
@@ -186,7 +167,7 @@ test "the form asks again for a choice that the browser couldn't store" with tes
 test "it asks too if Forward leads to a link that never loaded, and names another build"
     with test_tabs {
   play(() => {
-    (ann, _, heron) = fresh_lab()
+    Lab { ann, heron, .. } = fresh_lab(build_count: 2)
     tab = ann.open_tab("/record?build=v1&setup={heron.id}")
     tab.click("Compare")
     tab.set_network(:late_reply(1s), only: "machines/list")
@@ -230,7 +211,7 @@ test "however someone moves, the form has their last choice, and a timing has it
     with test_tabs {
   set_time_limit(2m)
   play(() => {
-    (ann, osprey, heron) = fresh_lab()
+    Lab { ann, osprey, heron, .. } = fresh_lab(build_count: 2)
     tab = ann.open_tab("/record")
     var rng = random.new(seed), walk = Walk {}
     for step in 1..=80 {

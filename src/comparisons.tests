@@ -2,10 +2,12 @@ import random
 import test_tabs { BrowserTab, css }
 import server/scenarios { TestClient, wait }
 import ../share/values { MachineId }
-import ./lab { Seed, add_build, add_machine, logged, measure, replace_setup, signed_in }
+import ./lab {
+  Seed, add_build, add_machine, measure, replace_setup, restoring, save_timings, signed_in,
+  timing_of, withdrawing,
+}
 import ./machines
 import ./main { play }
-import ./timings
 
 with scenarios
 
@@ -27,9 +29,9 @@ fn stocked_lab() -> TestClient {
 test "a median takes in every timing on its setup, but not one that's withdrawn" {
   play(() => {
     keeper = stocked_lab()
-    outlier = (logged(keeper).first_where(entry => entry.micros == 90) else never).id
+    outlier = timing_of(keeper, 90)
     is_withdrawn = each(false, true)
-    keeper.send(Server.timings.set_withdrawn(outlier, is_withdrawn))
+    keeper.send(if is_withdrawn { withdrawing(outlier) } else { restoring(outlier) })
     compared = keeper.send(Server.comparisons.compare(BuildId(1), BuildId(3))) else never
     :chain(steps, _) = compared.outcome else panic("there's no chain")
     medians = steps.map(step => "{step.link.from.median()} {step.link.to.median()}")
@@ -64,8 +66,7 @@ test "following a suggestion bridges the gap" with test_tabs {
       == ["Measure v4 on osprey #2", "Measure v1 and v4 on heron #2"]
     expect tab.is_visible("Gives a chain of 2 links")
     tab.click("Record v4 on osprey #2")
-    tab.type("Timings in microseconds", "50")
-    tab.click("Save timings")
+    save_timings(tab, "50")
     expect tab.texts(css(".verdict")) == ["v4 takes 60.0% less time than v1"]
   })
 }
@@ -85,8 +86,7 @@ test "a suggestion leads to its own build, whatever is in its name" with test_ta
     (keeper, name) = (stocked_lab(), "c++ #5 & 50%=é?")
     tab = keeper.open_tab("/?baseline=3&candidate={add_build(keeper, name)}")
     tab.click("Record {name} on osprey #2")
-    tab.type("Timings in microseconds", "55")
-    tab.click("Save timings")
+    save_timings(tab, "55")
     expect tab.texts(css(".verdict")) == ["{name} takes 50.0% less time than v3"]
   })
 }

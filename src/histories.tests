@@ -5,7 +5,9 @@ import server/scenarios { TestClient, kill, start }
 import ../share/micros { Micros }
 import ../share/values { BuildId, MachineId, SetupId, TimingId }
 import ./comparisons { Comparison, Step, Verdict }
-import ./lab { add_build, add_machine, latest_setup, replace_setup, signed_in }
+import ./lab {
+  add_build, add_machine, latest_setup, replace_setup, restoring, signed_in, withdrawing,
+}
 import ./machines
 import ./main { play }
 import ./margins { Badge, Range }
@@ -78,7 +80,8 @@ fn take_step(keeper: TestClient, edit model: Model, edit rng: random.Rng) {
     }
     2 if not model.runs.is_empty() => {
       at = rng.below(model.runs.size)
-      keeper.send(Server.timings.set_withdrawn(TimingId(at + 1), model.runs[at].counts))
+      id = TimingId(at + 1)
+      keeper.send(if model.runs[at].counts { withdrawing(id) } else { restoring(id) })
       model.runs[at].counts = not model.runs[at].counts
     }
     else => {

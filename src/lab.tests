@@ -9,9 +9,10 @@ import extra/data_table { Query }
 import server/scenarios {
   Checkpoint, TestClient, anonymous, as_user, becomes_true, checkpoint, last_as_reply,
 }
-import ../share/values { BuildId, MachineId }
+import ../share/micros { Micros }
+import ../share/values { BuildId, MachineId, Name, TimingId }
 import ./account { UserName }
-import ./builds
+import ./builds { Details }
 import ./log { Entry }
 import ./machines
 import ./people
@@ -22,6 +23,17 @@ import ./timings
 
 // A drawn scene on the page can take seconds, so only so many are tried.
 pub type Seed = u32 where it < 16
+
+pub data Lab { keeper: TestClient, ann: TestClient, osprey: ShownSetup, heron: ShownSetup }
+
+// A keeper, the developer Ann, and the machines osprey and then heron. Ann adds the builds v1, v2
+// and so on.
+pub fn fresh_lab(build_count: Int = 0) -> Lab {
+  (keeper, ann) = (signed_in("keeper"), joined("Ann"))
+  for n in 1..=build_count { _ = add_build(ann, "v{n}") }
+  (osprey, heron) = (add_machine(keeper, "osprey"), add_machine(keeper, "heron"))
+  Lab { keeper, ann, osprey, heron }
+}
 
 // ## People
 
@@ -111,7 +123,14 @@ pub fn latest_setup(reader: TestClient, machine_id: MachineId) -> ShownSetup {
 }
 
 pub fn add_build(author: TestClient, name: Str) -> BuildId {
-  author.send(Server.builds.add(builds.Details { name, note: "" }))
+  author.send(Server.builds.add(Details { name, note: "" }))
+}
+
+pub fn renaming_build(id: BuildId, was: Name, now: Name) -> ExportCall<Details> {
+  Server.builds.update(
+    id,
+    Edit.of(Details { name: was, note: "" }, Details { name: now, note: "" }),
+  )
 }
 
 pub fn measure(author: TestClient, setup: ShownSetup, build: Str, typed: Str) {
@@ -120,3 +139,25 @@ pub fn measure(author: TestClient, setup: ShownSetup, build: Str, typed: Str) {
 
 // Returns the first page of the log, which has the newest first.
 pub fn logged(reader: TestClient) -> List<Entry> { reader.send(Server.log.page(Query {})).rows }
+
+// Returns the earliest timing of that value.
+pub fn timing_of(reader: TestClient, time: Micros) -> TimingId {
+  oldest_first = reader.send(Server.log.page(Query { sort: "recorded_at" })).rows
+  (oldest_first.first_where(entry => entry.micros == time) else panic("not logged")).id
+}
+
+pub fn withdrawing(id: TimingId) -> ExportCall<()> { Server.timings.set_withdrawn(id, true) }
+pub fn restoring(id: TimingId) -> ExportCall<()> { Server.timings.set_withdrawn(id, false) }
+
+// ## The record form
+
+pub const timings_field = "Timings in microseconds"
+
+pub fn save_timings(tab: BrowserTab, typed: Str) {
+  tab.type(timings_field, typed)
+  tab.click("Save timings")
+}
+
+pub fn has_chosen(tab: BrowserTab, build: Str, setup: ShownSetup) -> Bool {
+  tab.value("Build") == build and tab.value("Setup") == "{setup.id}"
+}

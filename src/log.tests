@@ -3,7 +3,7 @@ import test_tabs { css }
 import server/scenarios
 import ../share/values { Name, Note }
 import ./comparisons
-import ./lab { add_build, add_machine, joined, logged, measure, signed_in }
+import ./lab { Lab, add_build, add_machine, joined, logged, measure, signed_in, withdrawing }
 import ./main { play, play_with_little_memory }
 import ./timings
 
@@ -71,9 +71,7 @@ test "a search and the filters give just the matching timings, a page at a time"
       note = if rng.below(2) == 0 { "cold" } else { "warm" }
       _ = author.send(Server.timings.record(setup.id, "v{build}", "{value}", Note(note)))
       counts = rng.below(4) > 0
-      if not counts {
-        keeper.send(Server.timings.set_withdrawn(TimingId(value), true))
-      }
+      if not counts { keeper.send(withdrawing(TimingId(value))) }
 
       typed.push(("v{build} {setup.label} {name} {note}", build_ids[build], counts))
     }

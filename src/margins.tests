@@ -1,6 +1,6 @@
 import random
 import ../share/micros { Micros }
-import ./chains { sample_of }
+import ../share/samples { sample_of }
 
 fn link_of(from: [Micros], to: [Micros]) -> Link {
   Link { from: sample_of(1, 1, from), to: sample_of(2, 1, to) }

@@ -2,9 +2,11 @@
 import test_tabs { BrowserTab, css }
 import server/scenarios { TestClient }
 import ../share/values { MachineId }
-import ./lab { add_build, add_machine, latest_setup, logged, measure, replace_setup, signed_in }
+import ./lab {
+  add_build, add_machine, latest_setup, measure, replace_setup, restoring, signed_in, timing_of,
+  withdrawing,
+}
 import ./main { play }
-import ./timings
 
 with scenarios
 
@@ -69,12 +71,12 @@ test "only the thinnest median's timings count, whichever way round it's asked" 
 test "a withdrawn timing thins its chain until it's restored" with test_tabs {
   play(() => {
     keeper = lab_with(thin_on_kite)
-    on_heron = (logged(keeper).first_where(entry => entry.micros == 21) else never).id
-    keeper.send(Server.timings.set_withdrawn(on_heron, true))
+    on_heron = timing_of(keeper, 21)
+    keeper.send(withdrawing(on_heron))
     tab = keeper.open_tab("/?baseline=1&candidate=3")
     expect answer(tab) == "v1, osprey #1, v2, kite #1, v3: v3 takes 10.0% less time than v1"
 
-    keeper.send(Server.timings.set_withdrawn(on_heron, false))
+    keeper.send(restoring(on_heron))
     tab.reload()
     expect answer(tab) == "v1, heron #1, v2, kite #1, v3: v3 takes 5.0% more time than v1"
   })

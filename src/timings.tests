@@ -4,7 +4,8 @@ import test_tabs { css }
 import server/scenarios { TestClient, anonymous, kill, start, wait }
 import ../share/values { MachineId }
 import ./lab {
-  Seed, add_machine, invited, joined, latest_setup, logged, measure, replace_setup, signed_in,
+  Seed, add_machine, invited, joined, latest_setup, logged, measure, replace_setup, restoring,
+  save_timings, signed_in, timings_field, withdrawing,
 }
 import ./main { play, play_without_page }
 import ./people
@@ -77,23 +78,23 @@ test "only its author or a keeper withdraws or restores a timing" {
     expect logged(ann)[0].may_change
       and logged(keeper)[0].may_change
       and not logged(bo)[0].may_change
-    expect bo.send(Server.timings.set_withdrawn(id, true)) fails e and e.kind is :forbidden
+    expect bo.send(withdrawing(id)) fails e and e.kind is :forbidden
 
     // Ann's screen is behind, so she withdraws it too.
-    keeper.send(Server.timings.set_withdrawn(id, true))
-    ann.send(Server.timings.set_withdrawn(id, true))
+    keeper.send(withdrawing(id))
+    ann.send(withdrawing(id))
     expect logged(bo)[0].withdrawn_by == "Lab keeper"
-    expect bo.send(Server.timings.set_withdrawn(id, false)) fails e and e.kind is :forbidden
-    expect ann.send(Server.timings.set_withdrawn(id, false)) fails e and e.kind is :forbidden
-    keeper.send(Server.timings.set_withdrawn(id, false))
+    expect bo.send(restoring(id)) fails e and e.kind is :forbidden
+    expect ann.send(restoring(id)) fails e and e.kind is :forbidden
+    keeper.send(restoring(id))
     expect logged(bo)[0].standing is :counted
 
     // This time the keeper's screen is behind.
-    ann.send(Server.timings.set_withdrawn(id, true))
-    keeper.send(Server.timings.set_withdrawn(id, true))
+    ann.send(withdrawing(id))
+    keeper.send(withdrawing(id))
     expect logged(bo)[0].withdrawn_by == "ann" and not logged(bo)[0].may_change
-    expect bo.send(Server.timings.set_withdrawn(id, false)) fails e and e.kind is :forbidden
-    ann.send(Server.timings.set_withdrawn(id, false))
+    expect bo.send(restoring(id)) fails e and e.kind is :forbidden
+    ann.send(restoring(id))
     expect logged(bo)[0].standing is :counted
   })
 }
@@ -102,9 +103,9 @@ test "a keeper who has been made a developer still restores their own withdrawal
   play(() => {
     (keeper, (kim, kim_id)) = (signed_in("keeper"), invited("Kim", :keeper))
     measure(kim, add_machine(keeper, "osprey"), "v1", "10")
-    kim.send(Server.timings.set_withdrawn(TimingId(1), true))
+    kim.send(withdrawing(TimingId(1)))
     keeper.send(Server.people.set_role(kim_id, :developer))
-    kim.send(Server.timings.set_withdrawn(TimingId(1), false))
+    kim.send(restoring(TimingId(1)))
     expect logged(kim)[0].standing is :counted
   })
 }
@@ -115,12 +116,12 @@ test "when an author and a keeper withdraw at once, the author restores only her
     measure(ann, add_machine(keeper, "osprey"), "v1", "10")
     (people, order) = ([copy keeper, copy ann], each([0, 1], [1, 0]))
     simulate(only: [], () => {
-      _ = tasks.map(order, i => people[i].send(Server.timings.set_withdrawn(TimingId(1), true)))
+      _ = tasks.map(order, i => people[i].send(withdrawing(TimingId(1))))
     })
 
     is_hers = logged(ann)[0].withdrawn_by == "ann"
-    restoring = ann.post_call(Server.timings.set_withdrawn(TimingId(1), false))
-    expect restoring.status() == (if is_hers { 200 } else { 403 })
+    reply = ann.post_call(restoring(TimingId(1)))
+    expect reply.status() == (if is_hers { 200 } else { 403 })
   })
 }
 
@@ -134,21 +135,21 @@ test "a keeper's withdrawal stands until a keeper restores it" with test_tabs {
     measure(ann, setup, "v2", "9 13")
     (id, restore) = (TimingId(3), "Restore 13 µs of v2")
     expect verdict(ann) == "v2 takes 10.0% more time than v1"
-    kim.send(Server.timings.set_withdrawn(id, true))
+    kim.send(withdrawing(id))
     expect verdict(ann) == "v2 takes 10.0% less time than v1"
 
     refusal = "Someone else withdrew this timing, so only a keeper can restore it."
-    expect ann.send(Server.timings.set_withdrawn(id, false)) fails e and e.message == refusal
-    ann.send(Server.timings.set_withdrawn(id, true))
-    expect ann.send(Server.timings.set_withdrawn(id, false)) fails e and e.message == refusal
+    expect ann.send(restoring(id)) fails e and e.message == refusal
+    ann.send(withdrawing(id))
+    expect ann.send(restoring(id)) fails e and e.message == refusal
     if each(false, true) {
       keeper.send(Server.people.set_disabled(kim_id, true))
     } else {
       keeper.send(Server.people.set_role(kim_id, :developer))
-      expect kim.send(Server.timings.set_withdrawn(id, false)) fails e and e.kind is :forbidden
+      expect kim.send(restoring(id)) fails e and e.kind is :forbidden
     }
 
-    expect ann.send(Server.timings.set_withdrawn(id, false)) fails e and e.message == refusal
+    expect ann.send(restoring(id)) fails e and e.message == refusal
     tab = ann.open_tab("/log")
     expect tab.is_visible("Withdrawn by Kim") and not tab.is_visible(restore)
 
@@ -171,7 +172,7 @@ test "a form keeps its setup if the keeper starts a new one meanwhile" with test
     tab = joined("ann").open_tab("/record")
     tab.type("Build", "v1")
     tab.type("Setup", "osprey #1 (current)")
-    tab.type("Timings in microseconds", "30, 10.5, 10")
+    tab.type(timings_field, "30, 10.5, 10")
     expect tab.is_visible("3 timings, with a median of 10.5 µs")
     _ = replace_setup(keeper, setup)
     wait(1m)
@@ -181,7 +182,7 @@ test "a form keeps its setup if the keeper starts a new one meanwhile" with test
     tab.click("Save timings")
     wait(1m)
     expect logged(keeper).map(entry => entry.setup) == List.filled(3, Text("osprey #1"))
-    expect tab.value("Timings in microseconds") == ""
+    expect tab.value(timings_field) == ""
   })
 }
 
@@ -189,16 +190,14 @@ test "no setup is selected for anyone, and a mistake is explained" with test_tab
   play(() => {
     _ = add_machine(signed_in("keeper"), "osprey")
     tab = joined("ann").open_tab("/record?build=v1")
-    tab.type("Timings in microseconds", "12,5")
-    tab.click("Save timings")
+    save_timings(tab, "12,5")
     expect tab.has_text(css("body"), "Select the setup that you measured on.")
     tab.type("Setup", "osprey #1 (current)")
     tab.click("Save timings")
     expect tab.has_text(css("body"), "“12,5” has a comma in it.")
-    expect tab.value("Timings in microseconds") == "12,5"
+    expect tab.value(timings_field) == "12,5"
     tab.type("Build", "\u{ad}")
-    tab.type("Timings in microseconds", "12.5")
-    tab.click("Save timings")
+    save_timings(tab, "12.5")
     expect tab.has_text(css("body"), "Enter a name that shows.")
   })
 }
@@ -242,8 +241,7 @@ test "a build's name that's typed with other spacing is that build" with test_ta
     tab = keeper.open_tab("/record?setup={setup.id}")
     tab.type("Build", "RC1")
     expect tab.texts(css("[role=option]")) == ["rc 1"]
-    tab.type("Timings in microseconds", "11")
-    tab.click("Save timings")
+    save_timings(tab, "11")
     expect logged(keeper).map(entry => entry.build) == ["rc 1", "rc 1"]
   })
 }
@@ -255,7 +253,7 @@ test "Back doesn't move typed timings to another setup" with test_tabs {
     tab = keeper.open_tab("/record?build=v1&setup={heron.id}")
     tab.click("Record")
     tab.type("Setup", "osprey #1 (current)")
-    tab.type("Timings in microseconds", "20")
+    tab.type(timings_field, "20")
     tab.back()
     tab.click("Save timings")
     expect logged(keeper).map(entry => entry.setup) == ["osprey #1"]
@@ -263,8 +261,6 @@ test "Back doesn't move typed timings to another setup" with test_tabs {
 }
 
 type Move = select | type_timings | save | turn | reload | away | new_setup
-
-const timings_field = "Timings in microseconds"
 
 test "wherever typed timings are shown, it's with the setup that was selected for them" (seed: Seed)
     with test_tabs {
@@ -314,8 +310,7 @@ test "a reload keeps the setup that was selected, and not the one that was sugge
     (osprey, heron) = (add_machine(keeper, "osprey"), add_machine(keeper, "heron"))
     tab = keeper.open_tab("/record?build=v1&setup={heron.id}")
     tab.type("Setup", "osprey #1 (current)")
-    tab.type(timings_field, "20")
-    tab.click("Save timings")
+    save_timings(tab, "20")
     tab.reload()
     expect tab.value("Setup") == "{osprey.id}"
   })

@@ -1,26 +1,16 @@
 // What the page says about how long a build takes, in labs that were worked out by hand.
 import calls { Edit }
 import test_tabs { BrowserTab, css }
-import server/scenarios { TestClient, anonymous }
+import server/scenarios { anonymous }
 import ../share/values { TimingId }
-import ./lab { add_build, add_machine, joined, measure, replace_setup, signed_in }
+import ./lab {
+  Lab, add_build, add_machine, fresh_lab, joined, measure, replace_setup, restoring, signed_in,
+  withdrawing,
+}
 import ./machines
 import ./main { play }
-import ./timings
 
 with scenarios
-
-// Gives the keeper, Ann and osprey #1.
-fn fresh_lab() -> (TestClient, TestClient, ShownSetup) {
-  keeper = signed_in("keeper")
-  osprey = add_machine(keeper, "osprey")
-  (keeper, joined("Ann"), osprey)
-}
-
-fn set_withdrawn(person: TestClient, id: Int, is_withdrawn: Bool) {
-  person.send(Server.timings.set_withdrawn(TimingId(id), is_withdrawn))
-  scenarios.wait(5s)  // Open pages hear of it.
-}
 
 // Each setup on a build's screen, its time, and what that rests on.
 fn shown(tab: BrowserTab) -> List<Text> { tab.texts(css(".typical :is(a, strong, p), .empty")) }
@@ -30,7 +20,7 @@ fn listed(tab: BrowserTab) -> List<Text> { tab.texts(css("td .build, .headline >
 
 test "case 1: a build's screen has its median, count, fastest, slowest and machine" with test_tabs {
   play(() => {
-    (_, ann, osprey) = fresh_lab()
+    Lab { ann, osprey, .. } = fresh_lab()
     measure(ann, osprey, "v1", "102 98 100 101 99")
     screen = ann.open_tab("/builds/1")
     expect shown(screen) == ["osprey #1", "100 µs", "From 5 timings, 98 µs to 102 µs"]
@@ -42,7 +32,7 @@ test "case 1: a build's screen has its median, count, fastest, slowest and machi
 
 test "case 2: halfway between two timings is exact" with test_tabs {
   play(() => {
-    (_, ann, osprey) = fresh_lab()
+    Lab { ann, osprey, .. } = fresh_lab()
     measure(ann, osprey, "v1", "10 10.001")
     expect shown(ann.open_tab("/builds/1"))
       == ["osprey #1", "10.0005 µs", "From 2 timings, 10 µs to 10.001 µs"]
@@ -52,7 +42,8 @@ test "case 2: halfway between two timings is exact" with test_tabs {
 
 test "case 3: everyone's timings count, except while they're withdrawn" with test_tabs {
   play(() => {
-    ((_, ann, osprey), bo) = (fresh_lab(), joined("Bo"))
+    Lab { ann, osprey, .. } = fresh_lab()
+    bo = joined("Bo")
     measure(ann, osprey, "v1", "12 13")
     measure(bo, osprey, "v1", "500")
     reader = each(copy ann, copy bo)
@@ -60,18 +51,20 @@ test "case 3: everyone's timings count, except while they're withdrawn" with tes
     all_three: List<Text> = ["osprey #1", "13 µs", "From 3 timings, 12 µs to 500 µs"]
     expect shown(screen) == all_three and listed(table)[1] == "13 µs"
 
-    set_withdrawn(bo, 3, true)
+    bo.send(withdrawing(TimingId(3)))
+    scenarios.wait(5s)  // Open pages hear of it.
     expect shown(screen) == ["osprey #1", "12.5 µs", "From 2 timings, 12 µs to 13 µs"]
     expect listed(table)[1] == "12.5 µs"
 
-    set_withdrawn(bo, 3, false)
+    bo.send(restoring(TimingId(3)))
+    scenarios.wait(5s)
     expect shown(screen) == all_three and listed(table)[1] == "13 µs"
   })
 }
 
 test "case 4: a build with no timing that counts isn't measured yet" with test_tabs {
   play(() => {
-    (keeper, ann, osprey) = fresh_lab()
+    Lab { keeper, ann, osprey, .. } = fresh_lab()
     _ = add_build(ann, "v1")
     (screen, table) = (ann.open_tab("/builds/1"), ann.open_tab("/builds"))
     expect shown(screen) == ["Not measured yet"] and listed(table) == ["v1", "Not measured yet"]
@@ -81,14 +74,15 @@ test "case 4: a build with no timing that counts isn't measured yet" with test_t
     expect shown(screen) == ["osprey #1", "7.25 µs", "From 1 timing"]
     expect listed(table)[1] == "7.25 µs"
 
-    set_withdrawn(keeper, 1, true)
+    keeper.send(withdrawing(TimingId(1)))
+    scenarios.wait(5s)
     expect shown(screen) == ["Not measured yet"] and listed(table) == ["v1", "Not measured yet"]
   })
 }
 
 test "case 5: the list has the newest build first, and a comparison is as it was" with test_tabs {
   play(() => {
-    (_, ann, osprey) = fresh_lab()
+    Lab { ann, osprey, .. } = fresh_lab()
     measure(ann, osprey, "v1", "98 99 100 101 102")
     measure(ann, osprey, "v2", "108 109 110 111 500")
     _ = add_build(ann, "v3")
@@ -103,20 +97,20 @@ test "case 5: the list has the newest build first, and a comparison is as it was
 
 test "case 6: a renamed and retired machine's timings still count" with test_tabs {
   play(() => {
-    (keeper, ann, osprey) = fresh_lab()
+    Lab { keeper, ann, osprey, .. } = fresh_lab()
     measure(ann, osprey, "v1", "102 98 100 101 99")
-    _ = keeper.send(Server.machines.rename(osprey.machine_id, Edit.of("osprey", "heron")))
+    _ = keeper.send(Server.machines.rename(osprey.machine_id, Edit.of("osprey", "wren")))
     keeper.send(Server.machines.set_retired(osprey.machine_id, true))
     screen = ann.open_tab("/builds/1")
-    expect shown(screen) == ["heron #1", "100 µs", "From 5 timings, 98 µs to 102 µs"]
+    expect shown(screen) == ["wren #1", "100 µs", "From 5 timings, 98 µs to 102 µs"]
     expect screen.is_visible("Retired")
-    expect listed(ann.open_tab("/builds")) == ["v1", "100 µs", "on heron #1"]
+    expect listed(ann.open_tab("/builds")) == ["v1", "100 µs", "on wren #1"]
   })
 }
 
 test "case 7: a visitor is asked to sign in, and gets no figure" with test_tabs {
   play(() => {
-    (_, ann, osprey) = fresh_lab()
+    Lab { ann, osprey, .. } = fresh_lab()
     measure(ann, osprey, "v1", "102 98 100 101 99")
     tab = anonymous().open_tab(each("/builds/1", "/builds"))
     expect tab.is_visible("Password") and not tab.screen().contains("µs")
@@ -144,7 +138,7 @@ test "case 8: the largest time fits a phone, even with the longest names" with t
 
 test "timings that are all the same have no fastest or slowest" with test_tabs {
   play(() => {
-    (_, ann, osprey) = fresh_lab()
+    Lab { ann, osprey, .. } = fresh_lab()
     measure(ann, osprey, "v1", "7 7.0 7.000")
     expect shown(ann.open_tab("/builds/1")) == ["osprey #1", "7 µs", "From 3 timings"]
   })
@@ -152,32 +146,33 @@ test "timings that are all the same have no fastest or slowest" with test_tabs {
 
 test "each setup has its own time, even on one machine, and the newest is first" with test_tabs {
   play(() => {
-    (keeper, ann, first) = fresh_lab()
-    (kestrel, second) = (add_machine(keeper, "kestrel"), replace_setup(keeper, first))
+    Lab { keeper, ann, osprey: first, heron } = fresh_lab()
+    second = replace_setup(keeper, first)
 
     // The newest setup isn't the fastest, the slowest, the most measured or the last recorded on.
-    measure(ann, kestrel, "v1", "10 11")
+    measure(ann, heron, "v1", "10 11")
     measure(ann, second, "v1", "50")
     measure(ann, first, "v1", "100 101 102")
     (screen, table) = (ann.open_tab("/builds/1"), ann.open_tab("/builds"))
     on_others: List<Text> = [
-      "kestrel #1", "10.5 µs", "From 2 timings, 10 µs to 11 µs",
+      "heron #1", "10.5 µs", "From 2 timings, 10 µs to 11 µs",
       "osprey #1", "101 µs", "From 3 timings, 100 µs to 102 µs",
     ]
     expect shown(screen) == ["osprey #2", "50 µs", "From 1 timing"] + on_others
     expect listed(table) == ["v1", "50 µs", "on osprey #2, newest of 3 setups"]
 
-    set_withdrawn(ann, 3, true)
+    ann.send(withdrawing(TimingId(3)))
+    scenarios.wait(5s)
     expect shown(screen) == on_others
-    expect listed(table) == ["v1", "10.5 µs", "on kestrel #1, newest of 2 setups"]
-    screen.click("kestrel #1")
-    expect screen.texts(css("h1")) == ["kestrel"]
+    expect listed(table) == ["v1", "10.5 µs", "on heron #1, newest of 2 setups"]
+    screen.click("heron #1")
+    expect screen.texts(css("h1")) == ["heron"]
   })
 }
 
 test "the list is sorted, searched and filtered by all but its times" with test_tabs {
   play(() => {
-    (keeper, ann, osprey) = fresh_lab()
+    Lab { keeper, ann, osprey, .. } = fresh_lab()
     measure(ann, osprey, "v1", "777")
     measure(keeper, osprey, "v2", "888")
     tab = ann.open_tab("/builds")

@@ -2,15 +2,14 @@
 // has the keepers Lab keeper and Kim, and the developers Bob and two Anns, whose mailboxes are ann
 // and amy. The first Ann added v1 and measured 10. Bob measured 13, which Kim withdrew. Kim has
 // invited Cy.
-import calls { Edit }
+import calls
 import server/scenarios
 import ../share/values { BuildId, MachineId, TimingId }
-import ./builds { Details }
 import ./lab {
-  accept, id_of, inviting, latest_setup, listed, logged, measure, rename_self, signed_in,
+  accept, id_of, inviting, latest_setup, listed, logged, measure, rename_self, renaming_build,
+  restoring, signed_in,
 }
 import ./main { play_on }
-import ./timings
 import ./people
 import ./account
 
@@ -39,10 +38,8 @@ test "an earlier withdrawal stands, and an earlier timing fixes its build's name
   play_on(old_lab, () => {
     bob = signed_in("bob")
     expect logged(bob)[0].withdrawn_by == "Kim" and not logged(bob)[0].may_change
-    expect bob.send(Server.timings.set_withdrawn(TimingId(2), false)) fails e
-      and e.kind is :forbidden
-    renamed = Edit.of(Details { name: "v1", note: "" }, Details { name: "v0", note: "" })
-    expect signed_in("ann").send(Server.builds.update(BuildId(1), renamed)) fails e
+    expect bob.send(restoring(TimingId(2))) fails e and e.kind is :forbidden
+    expect signed_in("ann").send(renaming_build(BuildId(1), "v1", "v0")) fails e
       and e.kind is :forbidden
   })
 }

@@ -1,24 +1,15 @@
 // How sure the page says that a comparison is, in labs that were worked out by hand.
 import test_tabs { BrowserTab, css }
-import extra/data_table { Query }
 import server/scenarios { TestClient }
-import ../share/micros { Micros }
-import ./lab { add_build, add_machine, measure, replace_setup, signed_in }
-import ./log
+import ./lab {
+  Lab, add_build, add_machine, fresh_lab, has_chosen, measure, replace_setup, save_timings,
+  signed_in, timing_of, timings_field, withdrawing,
+}
 import ./machines
 import ./main { play }
 import ./setups { ShownSetup }
-import ./timings
 
 with scenarios
-
-// Gives the keeper, osprey #1 and kestrel #1. The builds are v1, v2 and v3.
-fn fresh_lab() -> (TestClient, ShownSetup, ShownSetup) {
-  keeper = signed_in("keeper")
-  for name in ["v1", "v2", "v3"] { _ = add_build(keeper, name) }
-  (osprey, kestrel) = (add_machine(keeper, "osprey"), add_machine(keeper, "kestrel"))
-  (keeper, osprey, kestrel)
-}
 
 // The five timings from 2 below to 2 above, so many times over.
 fn about(time: Int, times: Int = 1) -> Text {
@@ -28,14 +19,6 @@ fn about(time: Int, times: Int = 1) -> Text {
 fn measure_both(keeper: TestClient, setup: ShownSetup, v1: Str, v2: Str) {
   measure(keeper, setup, "v1", v1)
   measure(keeper, setup, "v2", v2)
-}
-
-// Withdraws the earliest timing of that value.
-fn withdraw(keeper: TestClient, time: Micros) {
-  id = (keeper.send(Server.log.page(Query { sort: "recorded_at" })).rows
-      .first_where(entry => entry.micros == time)
-    else never).id
-  keeper.send(Server.timings.set_withdrawn(id, true))
 }
 
 fn against_v1(reader: TestClient, candidate: Int) -> BrowserTab {
@@ -54,7 +37,7 @@ fn color(tab: BrowserTab) -> Text { tab.attribute(css(".verdict span"), "class")
 test "case 1: a small difference is too close to call until there are enough timings"
     with test_tabs {
   play(() => {
-    (keeper, osprey, _) = fresh_lab()
+    Lab { keeper, osprey, .. } = fresh_lab(build_count: 3)
     sentence = "v2 takes 2.0% more time than v1"
     measure_both(keeper, osprey, about(100), about(102))
     tab = against_v1(keeper, 2)
@@ -76,7 +59,7 @@ test "case 1: a small difference is too close to call until there are enough tim
 test "case 2: a wild timing doesn't widen the range, but counts until it's withdrawn"
     with test_tabs {
   play(() => {
-    (keeper, osprey, _) = fresh_lab()
+    Lab { keeper, osprey, .. } = fresh_lab(build_count: 3)
     measure_both(keeper, osprey, about(100), "108 109 110 111 500")
     tab = against_v1(keeper, 2)
     expect said(tab)
@@ -86,7 +69,7 @@ test "case 2: a wild timing doesn't widen the range, but counts until it's withd
       == ["Faster", "v1 takes 9.1% less time than v2", "Likely between ×0.877 and ×0.942"]
     expect color(tab) == "success"
 
-    withdraw(keeper, 500)
+    keeper.send(withdrawing(timing_of(keeper, 500)))
     tab.click("Swap")
     expect said(tab) == ["Too few timings", "v2 takes 9.5% more time than v1"]
     expect color(tab) == "" and tab.texts(css(".link-range")) == ["Too few timings for a range"]
@@ -96,7 +79,7 @@ test "case 2: a wild timing doesn't widen the range, but counts until it's withd
 
 test "case 3: a narrow range that takes in ×1 is no change" with test_tabs {
   play(() => {
-    (keeper, osprey, _) = fresh_lab()
+    Lab { keeper, osprey, .. } = fresh_lab(build_count: 3)
     (steady, same) = ("100 ".repeat(5), "about the same time as")
     fine = "100.001 ".repeat(5)
     (v1, v2, badge, words, range, is_widened) = each(
@@ -117,23 +100,23 @@ test "case 3: a narrow range that takes in ×1 is no change" with test_tabs {
 test "a difference that rounds to 0.0% isn't no change while the timings are few or noisy"
     with test_tabs {
   play(() => {
-    (keeper, osprey, _) = fresh_lab()
+    Lab { keeper, osprey, .. } = fresh_lab(build_count: 3)
     (typed, badge) = each((Text("100"), "Too few timings"), (about(100), "Too close to call"))
     measure_both(keeper, osprey, typed, typed)
     expect said(against_v1(keeper, 2))[..2] == [badge, "v2 takes about the same time as v1"]
   })
 }
 
-fn measure_two_links(keeper: TestClient, osprey: ShownSetup, kestrel: ShownSetup) {
+fn measure_two_links(keeper: TestClient, osprey: ShownSetup, heron: ShownSetup) {
   measure_both(keeper, osprey, about(100), about(110))
-  measure(keeper, kestrel, "v2", about(200))
-  measure(keeper, kestrel, "v3", about(186))
+  measure(keeper, heron, "v2", about(200))
+  measure(keeper, heron, "v3", about(186))
 }
 
 test "case 4: a chain can be too close to call though each of its links is clear" with test_tabs {
   play(() => {
-    (keeper, osprey, kestrel) = fresh_lab()
-    measure_two_links(keeper, osprey, kestrel)
+    Lab { keeper, osprey, heron, .. } = fresh_lab(build_count: 3)
+    measure_two_links(keeper, osprey, heron)
     tab = against_v1(keeper, 3)
     expect said(tab) == [
       "Too close to call",
@@ -147,9 +130,9 @@ test "case 4: a chain can be too close to call though each of its links is clear
 
 test "one thin link leaves the chain without a range, but not its other links" with test_tabs {
   play(() => {
-    (keeper, osprey, kestrel) = fresh_lab()
-    measure_two_links(keeper, osprey, kestrel)
-    withdraw(keeper, 188)
+    Lab { keeper, osprey, heron, .. } = fresh_lab(build_count: 3)
+    measure_two_links(keeper, osprey, heron)
+    keeper.send(withdrawing(timing_of(keeper, 188)))
     tab = against_v1(keeper, 3)
     expect said(tab) == ["Too few timings", "v3 takes 2.0% more time than v1"]
     expect tab.texts(css(".link-range"))
@@ -180,7 +163,7 @@ const rounding_line = "Rounded timings widen this range. Enter more decimals if 
 
 test "two builds that both gave 10 and 11 don't get a narrow range" with test_tabs {
   play(() => {
-    (keeper, osprey, _) = fresh_lab()
+    Lab { keeper, osprey, .. } = fresh_lab(build_count: 3)
     measure_both(keeper, osprey, "10 10 10 10 11", "10 11 11 11 11")
     tab = against_v1(keeper, 2)
     range = "Likely between ×1.030 and ×1.174"
@@ -199,7 +182,7 @@ test "two builds that both gave 10 and 11 don't get a narrow range" with test_ta
 test "five 10s against five 10s is too close to call, and only timings that count set the step"
     with test_tabs {
   play(() => {
-    (keeper, osprey, _) = fresh_lab()
+    Lab { keeper, osprey, .. } = fresh_lab(build_count: 3)
     measure_both(keeper, osprey, "10 ".repeat(5), "10 ".repeat(5))
     tab = against_v1(keeper, 2)
     (badge, same) = ("Too close to call", "v2 takes about the same time as v1")
@@ -210,7 +193,7 @@ test "five 10s against five 10s is too close to call, and only timings that coun
     tab.reload()
     expect said(tab) == [badge, same, "Likely between ×0.952 and ×1.050", rounding_line]
 
-    withdraw(keeper, 10.001)
+    keeper.send(withdrawing(timing_of(keeper, 10.001)))
     tab.reload()
     expect said(tab) == [badge, same, "Likely between ×0.934 and ×1.071", rounding_line]
   })
@@ -218,7 +201,7 @@ test "five 10s against five 10s is too close to call, and only timings that coun
 
 test "more decimals give a narrower range, but not zeros at their end" with test_tabs {
   play(() => {
-    (keeper, osprey, _) = fresh_lab()
+    Lab { keeper, osprey, .. } = fresh_lab(build_count: 3)
     (timing, badge, range, is_widened) = each(
       ("10.000 ", "Too close to call", "×0.934 and ×1.071", true),
       ("12.5 ", "No change", "×0.994 and ×1.006", true),
@@ -234,9 +217,9 @@ test "more decimals give a narrower range, but not zeros at their end" with test
 
 test "another setup doesn't disagree only because its timings were rounded" with test_tabs {
   play(() => {
-    (keeper, osprey, kestrel) = fresh_lab()
+    Lab { keeper, osprey, heron, .. } = fresh_lab(build_count: 3)
     measure_both(keeper, osprey, "10 ".repeat(5), "10 ".repeat(5))
-    measure_both(keeper, kestrel, "10.001 ".repeat(5), "10.401 ".repeat(5))
+    measure_both(keeper, heron, "10.001 ".repeat(5), "10.401 ".repeat(5))
     tab = against_v1(keeper, 2)
     expect said(tab)
       == ["Slower", "v2 takes 4.0% more time than v1", "Likely between ×1.039 and ×1.041"]
@@ -250,15 +233,15 @@ test "another setup doesn't disagree only because its timings were rounded" with
 fn others(tab: BrowserTab) -> List<Text> { tab.texts(css(".others a, .others .badge, .others p")) }
 
 // Gives osprey #2.
-fn measure_three_setups(keeper: TestClient, osprey: ShownSetup, kestrel: ShownSetup) -> ShownSetup {
+fn measure_three_setups(keeper: TestClient, osprey: ShownSetup, heron: ShownSetup) -> ShownSetup {
   measure_both(keeper, osprey, about(100), about(90))
-  measure_both(keeper, kestrel, about(100, times: 2), about(112, times: 2))
+  measure_both(keeper, heron, about(100, times: 2), about(112, times: 2))
   second = replace_setup(keeper, osprey)
   measure_both(keeper, second, "50", "20")
   second
 }
 
-const slower_on_kestrel: List<Text> = [
+const slower_on_heron: List<Text> = [
   "v2 takes 12.0% more time than v1",
   "Likely between ×1.092 and ×1.148",
 ]
@@ -266,11 +249,11 @@ const slower_on_kestrel: List<Text> = [
 test "case 7: a setup disagrees if its range misses the link's, and not if it has none"
     with test_tabs {
   play(() => {
-    (keeper, osprey, kestrel) = fresh_lab()
-    _ = measure_three_setups(keeper, osprey, kestrel)
+    Lab { keeper, osprey, heron, .. } = fresh_lab(build_count: 3)
+    _ = measure_three_setups(keeper, osprey, heron)
     tab = against_v1(keeper, 2)
-    expect tab.texts(css(".hop small")) == ["kestrel #1"]
-    expect said(tab) == ["Slower", "Another setup disagrees"] + slower_on_kestrel
+    expect tab.texts(css(".hop small")) == ["heron #1"]
+    expect said(tab) == ["Slower", "Another setup disagrees"] + slower_on_heron
     expect others(tab) == ["osprey #1", "Disagrees", "osprey #2"]
     expect tab.texts(css(".others strong")) == ["×0.900", "×0.400"]
     expect tab.texts(css(".others small"))
@@ -285,8 +268,8 @@ test "case 7: a setup disagrees if its range misses the link's, and not if it ha
 
 test "case 8: five other setups are listed, and the rest are counted" with test_tabs {
   play(() => {
-    (keeper, osprey, kestrel) = fresh_lab()
-    var latest = measure_three_setups(keeper, osprey, kestrel)
+    Lab { keeper, osprey, heron, .. } = fresh_lab(build_count: 3)
+    var latest = measure_three_setups(keeper, osprey, heron)
     for _ in 3..=7 {
       latest = replace_setup(keeper, latest)
       measure_both(keeper, latest, about(100), about(108))
@@ -294,26 +277,26 @@ test "case 8: five other setups are listed, and the rest are counted" with test_
 
     tab = against_v1(keeper, 2)
     newest: List<Text> = ["osprey #7", "osprey #6", "osprey #5", "osprey #4"]
-    expect said(tab) == ["Slower", "Another setup disagrees"] + slower_on_kestrel
+    expect said(tab) == ["Slower", "Another setup disagrees"] + slower_on_heron
     expect others(tab) == ["osprey #1", "Disagrees"] + newest + ["And 2 more"]
 
-    withdraw(keeper, 88)
+    keeper.send(withdrawing(timing_of(keeper, 88)))
     tab.reload()
-    expect said(tab) == ["Slower"] + slower_on_kestrel
+    expect said(tab) == ["Slower"] + slower_on_heron
     expect others(tab) == newest + ["osprey #3", "And 2 more"]
   })
 }
 
 test "another setup is listed under its own link, wherever that is in the chain" with test_tabs {
   play(() => {
-    (keeper, osprey, kestrel) = fresh_lab()
-    heron = add_machine(keeper, "heron")
-    measure(keeper, heron, "v2", about(100))
-    measure(keeper, heron, "v3", about(150))
-    measure_two_links(keeper, osprey, replace_setup(keeper, kestrel))
+    Lab { keeper, osprey, heron, .. } = fresh_lab(build_count: 3)
+    wren = add_machine(keeper, "wren")
+    measure(keeper, wren, "v2", about(100))
+    measure(keeper, wren, "v3", about(150))
+    measure_two_links(keeper, osprey, replace_setup(keeper, heron))
     tab = against_v1(keeper, 3)
     expect said(tab)[..2] == ["Too close to call", "Another setup disagrees"]
-    expect tab.texts(css("h3, .others a")) == ["osprey #1", "kestrel #2", "heron #1"]
+    expect tab.texts(css("h3, .others a")) == ["osprey #1", "heron #2", "wren #1"]
   })
 }
 
@@ -321,13 +304,13 @@ test "another setup is listed under its own link, wherever that is in the chain"
 
 test "case 4: advice is for the setup in use that needs the fewest timings" with test_tabs {
   play(() => {
-    (keeper, osprey, kestrel) = fresh_lab()
-    measure_two_links(keeper, osprey, kestrel)
+    Lab { keeper, osprey, heron, .. } = fresh_lab(build_count: 3)
+    measure_two_links(keeper, osprey, heron)
     tab = against_v1(keeper, 3)
     if each(false, true) { tab.click("Swap") }
-    expect advice(tab) == "10 of v1 and 5 of v3 on kestrel #1"
+    expect advice(tab) == "10 of v1 and 5 of v3 on heron #1"
 
-    keeper.send(Server.machines.set_retired(kestrel.machine_id, true))
+    keeper.send(Server.machines.set_retired(heron.machine_id, true))
     tab.reload()
     expect advice(tab) == "5 of v1 and 10 of v3 on osprey #1"
 
@@ -344,15 +327,14 @@ test "case 4: advice is for the setup in use that needs the fewest timings" with
 // Follows the advice to the form, and saves there.
 fn take_advice(tab: BrowserTab, build: Str, setup: ShownSetup, typed: Str) {
   tab.click("Record {build} on {setup.label}")
-  expect tab.value("Build") == build and tab.value("Setup") == "{setup.id}"
-  tab.type("Timings in microseconds", typed)
-  tab.click("Save timings")
+  expect has_chosen(tab, build, setup)
+  save_timings(tab, typed)
 }
 
 test "case 5: advice leads to the form, and back to an answer" with test_tabs {
   play(() => {
-    (keeper, osprey, kestrel) = fresh_lab()
-    measure_two_links(keeper, osprey, kestrel)
+    Lab { keeper, osprey, heron, .. } = fresh_lab(build_count: 3)
+    measure_two_links(keeper, osprey, heron)
     measure(keeper, osprey, "v3", "120")
     tab = against_v1(keeper, 3)
     expect tab.texts(css(".hop small")) == ["osprey #1"]
@@ -365,9 +347,9 @@ test "case 5: advice leads to the form, and back to an answer" with test_tabs {
 
 test "case 6: taking the advice moves the link to its setup" with test_tabs {
   play(() => {
-    (keeper, osprey, kestrel) = fresh_lab()
+    Lab { keeper, osprey, heron, .. } = fresh_lab(build_count: 3)
     measure_both(keeper, osprey, about(100, times: 4), about(101, times: 4))
-    measure(keeper, kestrel, "v1", about(100))
+    measure(keeper, heron, "v1", about(100))
     _ = replace_setup(keeper, osprey)
     tab = against_v1(keeper, 2)
     expect said(tab) == [
@@ -375,12 +357,12 @@ test "case 6: taking the advice moves the link to its setup" with test_tabs {
       "v2 takes 1.0% more time than v1",
       "Likely between ×0.991 and ×1.029",
     ]
-    expect advice(tab) == "35 of v1 and 40 of v2 on kestrel #1"
+    expect advice(tab) == "35 of v1 and 40 of v2 on heron #1"
 
-    take_advice(tab, "v1", kestrel, about(100, times: 7))
-    expect advice(tab) == "40 of v2 on kestrel #1"
-    take_advice(tab, "v2", kestrel, about(105, times: 8))
-    expect tab.texts(css(".hop small")) == ["kestrel #1"]
+    take_advice(tab, "v1", heron, about(100, times: 7))
+    expect advice(tab) == "40 of v2 on heron #1"
+    take_advice(tab, "v2", heron, about(105, times: 8))
+    expect tab.texts(css(".hop small")) == ["heron #1"]
     expect said(tab) == [
       "Slower",
       "Another setup disagrees",
@@ -393,9 +375,9 @@ test "case 6: taking the advice moves the link to its setup" with test_tabs {
 
 test "timings beyond the goal don't make up for the other build's" with test_tabs {
   play(() => {
-    (keeper, osprey, kestrel) = fresh_lab()
+    Lab { keeper, osprey, heron, .. } = fresh_lab(build_count: 3)
     measure_both(keeper, osprey, "100 100 100", "100 100 100")
-    measure(keeper, kestrel, "v1", about(100, times: 4))
+    measure(keeper, heron, "v1", about(100, times: 4))
     expect advice(against_v1(keeper, 2)) == "2 of v1 and 2 of v2 on osprey #1"
   })
 }
@@ -403,14 +385,14 @@ test "timings beyond the goal don't make up for the other build's" with test_tab
 test "a form that was opened for one build and left doesn't stand in for the other's"
     with test_tabs {
   play(() => {
-    (keeper, osprey, _) = fresh_lab()
+    Lab { keeper, osprey, .. } = fresh_lab(build_count: 3)
     measure_both(keeper, osprey, "100", "100")
     tab = against_v1(keeper, 2)
     tab.click("Record v1 on osprey #1")
-    tab.type("Timings in microseconds", "7 7")
+    tab.type(timings_field, "7 7")
     tab.back()
     tab.click("Record v2 on osprey #1")
-    expect tab.value("Build") == "v2" and tab.value("Timings in microseconds") == ""
+    expect tab.value("Build") == "v2" and tab.value(timings_field) == ""
   })
 }
 
@@ -418,7 +400,7 @@ test "a form that was opened for one build and left doesn't stand in for the oth
 
 test "case 2: the plot keeps the ordinary timings apart, and shows the wild one" with test_tabs {
   play(() => {
-    (keeper, osprey, _) = fresh_lab()
+    Lab { keeper, osprey, .. } = fresh_lab(build_count: 3)
     measure_both(keeper, osprey, about(100), "108 109 110 111 500")
     tab = against_v1(keeper, 2)
     expect tab.texts(css(".axis span")) == ["98 µs", "111 µs"]
@@ -434,9 +416,9 @@ test "case 2: the plot keeps the ordinary timings apart, and shows the wild one"
 
 test "wild timings are counted at each end, and a plot of one value has one label" with test_tabs {
   play(() => {
-    (keeper, osprey, kestrel) = fresh_lab()
+    Lab { keeper, osprey, heron, .. } = fresh_lab(build_count: 3)
     measure_both(keeper, osprey, about(100, times: 2), "400 1 500 {about(110)}")
-    for build in ["v2", "v3"] { measure(keeper, kestrel, build, "7.5") }
+    for build in ["v2", "v3"] { measure(keeper, heron, build, "7.5") }
     tab = against_v1(keeper, 3)
     expect tab.texts(css(".axis span")) == ["98 µs", "112 µs", "7.5 µs"]
     expect tab.texts(css(".wild.below")) == ["Off the scale: 1 µs"]
@@ -447,7 +429,7 @@ test "wild timings are counted at each end, and a plot of one value has one labe
 
 test "Swap lines up with its fields" with test_tabs {
   play(() => {
-    tab = fresh_lab().0.open_tab("/")
+    tab = fresh_lab(build_count: 3).keeper.open_tab("/")
     for width in [1280, 360] {
       tab.resize(width, 800)
       swap = tab.bounding_box("Swap")

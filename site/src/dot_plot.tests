@@ -1,11 +1,7 @@
-import ../../share/values { BuildId, SetupId }
-
-fn sample_of(values: [Micros]) -> Sample {
-  Sample { build_id: BuildId(1), setup_id: SetupId(1), values: copy values }
-}
+import ../../share/samples { sample_of }
 
 fn ends(from: [Micros], to: [Micros]) -> (Micros, Micros) {
-  scale = scale_of(Link { from: sample_of(from), to: sample_of(to) })
+  scale = scale_of(Link { from: sample_of(1, 1, from), to: sample_of(2, 1, to) })
   (scale.low, scale.high)
 }
 
