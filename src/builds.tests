@@ -5,8 +5,8 @@ import server/saved_state
 import server/scenarios { TestClient }
 import ../share/values { TimingId }
 import ./lab {
-  Seed, add_build, add_machine, joined, logged, measure, renaming_build, restoring, signed_in,
-  timings_field, withdrawing,
+  Seed, add_build, add_machine, drawn_name, joined, logged, measure, renaming_build, restoring,
+  signed_in, withdrawing,
 }
 import ./main { play, play_without_page }
 import ./state { empty_state }
@@ -190,12 +190,6 @@ fn details_of(reader: TestClient, id: BuildId) -> Details {
   Details { name: build.name, note: build.note }
 }
 
-// With so few letters, most names are part of others.
-fn drawn_name(edit rng: random.Rng) -> Text {
-  letters = List.filled_by(rng.between(1, 3), _ => Text(rng.choice(["a", "á", "1"]) else never))
-  letters.join(rng.choice(["", " "]) else never)
-}
-
 test "in each field for a build, typing its name offers it first" (seed: Seed) with test_tabs {
   set_time_limit(2m)
   play(() => {
@@ -219,42 +213,6 @@ test "in each field for a build, typing its name offers it first" (seed: Seed) w
     }
   })
 }
-
-const new_build_notice = "will be added as a new build."
-
-test "the record form says so if its suggested build has been renamed meanwhile" with test_tabs {
-  play(() => {
-    keeper = signed_in("keeper")
-    _ = add_machine(keeper, "osprey")
-    (first, _) = (add_build(keeper, "v1"), add_build(keeper, "v2"))
-    tab = keeper.open_tab("/")
-    tab.click("Record v1 on osprey #1")
-    tab.type(timings_field, "10")
-    expect not tab.screen().contains(new_build_notice)
-    _ = keeper.send(renaming_build(first, "v1", each("v1.0", "first")))
-    scenarios.wait(5s)
-    expect tab.screen().contains(new_build_notice)
-  })
-}
-
-test "the record form calls a build new just when saving adds one" (seed: Seed) with test_tabs {
-  set_time_limit(2m)
-  play(() => {
-    keeper = signed_in("keeper")
-    (setup, tab) = (add_machine(keeper, "osprey"), keeper.open_tab("/record"))
-    var rng = random.new(seed)
-    for _ in 0..10 {
-      name = drawn_name(edit rng)
-      tab.type("Build", name)
-      (said_new, count) = (tab.screen().contains(new_build_notice), build_count(keeper))
-      measure(keeper, setup, name, "10")
-      scenarios.wait(1s)
-      expect build_count(keeper) == count + Int(said_new)
-    }
-  })
-}
-
-fn build_count(reader: TestClient) -> Int { reader.send(Server.builds.list()).size }
 
 test "a build isn't given a name that doesn't show" {
   play(() => {

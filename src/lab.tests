@@ -4,6 +4,7 @@
 // the result, or fails as it would on the page. `post_call` returns the whole reply. A helper whose
 // name ends in "ing" only makes a call, for a test to send in either way.
 import calls { Edit, ExportCall, Seen }
+import random
 import test_tabs { BrowserTab }
 import extra/data_table { Query }
 import server/scenarios {
@@ -124,6 +125,12 @@ pub fn latest_setup(reader: TestClient, machine_id: MachineId) -> ShownSetup {
 
 pub fn add_build(author: TestClient, name: Str) -> BuildId {
   author.send(Server.builds.add(Details { name, note: "" }))
+}
+
+// With so few letters, most names are part of others.
+pub fn drawn_name(edit rng: random.Rng) -> Text {
+  letters = List.filled_by(rng.between(1, 3), _ => Text(rng.choice(["a", "á", "1"]) else never))
+  letters.join(rng.choice(["", " "]) else never)
 }
 
 pub fn renaming_build(id: BuildId, was: Name, now: Name) -> ExportCall<Details> {

@@ -1,16 +1,16 @@
-import random
 import tasks
 import test_tabs { css }
 import server/scenarios { TestClient, anonymous, kill, start, wait }
-import ../share/values { MachineId }
+import ../share/values
 import ./lab {
-  Seed, add_machine, invited, joined, latest_setup, logged, measure, replace_setup, restoring,
-  save_timings, signed_in, timings_field, withdrawing,
+  add_machine, invited, joined, logged, measure, replace_setup, restoring, signed_in, withdrawing,
 }
 import ./main { play, play_without_page }
 import ./people
 
 with scenarios
+
+// ## Recording
 
 test "a timing stays with the setup that its author selected, though it has been replaced" {
   play(() => {
@@ -70,6 +70,8 @@ test "nothing is saved for a visitor, a setup that doesn't exist or a value that
   })
 }
 
+// ## Withdrawing and restoring
+
 test "only its author or a keeper withdraws or restores a timing" {
   play(() => {
     (keeper, ann, bo) = (signed_in("keeper"), joined("ann"), joined("bo"))
@@ -125,8 +127,6 @@ test "when an author and a keeper withdraw at once, the author restores only her
   })
 }
 
-// ## Through the page
-
 test "a keeper's withdrawal stands until a keeper restores it" with test_tabs {
   play(() => {
     (keeper, ann, (kim, kim_id)) = (signed_in("keeper"), joined("Ann"), invited("Kim", :keeper))
@@ -164,154 +164,3 @@ test "a keeper's withdrawal stands until a keeper restores it" with test_tabs {
 }
 
 fn verdict(reader: TestClient) -> Text { reader.open_tab("/").texts(css(".verdict")).join("") }
-
-test "a form keeps its setup if the keeper starts a new one meanwhile" with test_tabs {
-  play(() => {
-    keeper = signed_in("keeper")
-    setup = add_machine(keeper, "osprey")
-    tab = joined("ann").open_tab("/record")
-    tab.type("Build", "v1")
-    tab.type("Setup", "osprey #1 (current)")
-    tab.type(timings_field, "30, 10.5, 10")
-    expect tab.is_visible("3 timings, with a median of 10.5 µs")
-    _ = replace_setup(keeper, setup)
-    wait(1m)
-    expect tab.has_text(css(".alert.warning"), "osprey #1 is no longer in use.")
-
-    tab.set_network(each(:ok, :lost_reply(1)))
-    tab.click("Save timings")
-    wait(1m)
-    expect logged(keeper).map(entry => entry.setup) == List.filled(3, Text("osprey #1"))
-    expect tab.value(timings_field) == ""
-  })
-}
-
-test "no setup is selected for anyone, and a mistake is explained" with test_tabs {
-  play(() => {
-    _ = add_machine(signed_in("keeper"), "osprey")
-    tab = joined("ann").open_tab("/record?build=v1")
-    save_timings(tab, "12,5")
-    expect tab.has_text(css("body"), "Select the setup that you measured on.")
-    tab.type("Setup", "osprey #1 (current)")
-    tab.click("Save timings")
-    expect tab.has_text(css("body"), "“12,5” has a comma in it.")
-    expect tab.value(timings_field) == "12,5"
-    tab.type("Build", "\u{ad}")
-    save_timings(tab, "12.5")
-    expect tab.has_text(css("body"), "Enter a name that shows.")
-  })
-}
-
-fn crowded_line(number: Int) -> Text {
-  "Line {number} has more than one number. Put one timing on each line, or all of them on one line."
-}
-
-test "pasted lines with two numbers are refused, by the page and by the server alone"
-    with test_tabs {
-  play(() => {
-    keeper = signed_in("keeper")
-    setup = add_machine(keeper, "heron")
-    (pasted, refusal) = each(
-      ("1 250 µs\n1 260 µs\n1 270 µs", crowded_line(1)),
-      ("1. 12.4\n2. 12.6\n3. 12.5", crowded_line(1)),
-      ("12.4, 12.6\n13", crowded_line(1)),
-      ("12.4\n\n12.6; 12.5", crowded_line(3)),
-      ("\n12.4\n12.6 12.5", crowded_line(3)),
-      ("1 250\nfast", Text("“fast” isn't a timing.")),
-    )
-
-    expect measure(keeper, setup, "v9", pasted) fails e and e.message.starts_with(refusal)
-    tab = keeper.open_tab("/record?build=v9&setup={setup.id}")
-    tab.paste(timings_field, pasted)
-    expect not tab.screen().contains("with a median of")
-    tab.click("Save timings")
-    expect tab.has_text(css("form"), refusal) and tab.value(timings_field) == pasted
-    expect logged(keeper).is_empty() and keeper.send(Server.builds.list()).is_empty()
-
-    tab.type(timings_field, "12.4\n12.6")
-    expect tab.is_visible("2 timings, with a median of 12.5 µs")
-  })
-}
-
-test "a build's name that's typed with other spacing is that build" with test_tabs {
-  play(() => {
-    keeper = signed_in("keeper")
-    setup = add_machine(keeper, "osprey")
-    measure(keeper, setup, "rc 1", "10")
-    tab = keeper.open_tab("/record?setup={setup.id}")
-    tab.type("Build", "RC1")
-    expect tab.texts(css("[role=option]")) == ["rc 1"]
-    save_timings(tab, "11")
-    expect logged(keeper).map(entry => entry.build) == ["rc 1", "rc 1"]
-  })
-}
-
-test "Back doesn't move typed timings to another setup" with test_tabs {
-  play(() => {
-    keeper = signed_in("keeper")
-    (_, heron) = (add_machine(keeper, "osprey"), add_machine(keeper, "heron"))
-    tab = keeper.open_tab("/record?build=v1&setup={heron.id}")
-    tab.click("Record")
-    tab.type("Setup", "osprey #1 (current)")
-    tab.type(timings_field, "20")
-    tab.back()
-    tab.click("Save timings")
-    expect logged(keeper).map(entry => entry.setup) == ["osprey #1"]
-  })
-}
-
-type Move = select | type_timings | save | turn | reload | away | new_setup
-
-test "wherever typed timings are shown, it's with the setup that was selected for them" (seed: Seed)
-    with test_tabs {
-  set_time_limit(2m)
-  play(() => {
-    keeper = signed_in("keeper")
-    _ = (add_machine(keeper, "osprey"), add_machine(keeper, "heron"))
-
-    // The history has a suggestion's address and then the plain one. A turn goes to the other.
-    tab = keeper.open_tab("/record?build=v1&setup=2")
-    var rng = random.new(seed), selected_for = Map<Text, Text>(), can_go_forward = false
-    var is_at_first = true
-    for step in 1..=40 {
-      move = rng.choice(Move.all) else never
-      match move {
-        :select => tab.type("Setup", rng.choice(tab.texts(css("option"))[1..]) else never)
-        :type_timings => tab.type(timings_field, "{step}")
-        :save => tab.click("Save timings")
-        :turn if not is_at_first => tab.back()
-        :turn if can_go_forward => tab.forward()
-        :turn => tab.click("Record")
-        :reload => tab.reload()
-        :away => {
-          tab.click("Machines")
-          tab.back()
-        }
-        :new_setup => _ = replace_setup(keeper, latest_setup(keeper, MachineId(rng.between(1, 2))))
-      }
-
-      if move is :turn { is_at_first = not is_at_first }
-      if move is :turn | :away { can_go_forward = move is :turn }
-      wait(2s)
-      (typed, setup) = (tab.value(timings_field), tab.value("Setup"))
-      if typed.is_empty() { continue }
-      if move is :select | :type_timings { selected_for[typed] = setup }
-
-      // With none selected, the form asks for one.
-      expect setup == "0" or selected_for.get(typed) == setup
-    }
-  })
-}
-
-test "a reload keeps the setup that was selected, and not the one that was suggested"
-    with test_tabs {
-  play(() => {
-    keeper = signed_in("keeper")
-    (osprey, heron) = (add_machine(keeper, "osprey"), add_machine(keeper, "heron"))
-    tab = keeper.open_tab("/record?build=v1&setup={heron.id}")
-    tab.type("Setup", "osprey #1 (current)")
-    save_timings(tab, "20")
-    tab.reload()
-    expect tab.value("Setup") == "{osprey.id}"
-  })
-}

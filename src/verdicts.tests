@@ -3,7 +3,7 @@ import test_tabs { BrowserTab, css }
 import server/scenarios { TestClient }
 import ./lab {
   Lab, add_build, add_machine, fresh_lab, has_chosen, measure, replace_setup, save_timings,
-  signed_in, timing_of, timings_field, withdrawing,
+  signed_in, timing_of, withdrawing,
 }
 import ./machines
 import ./main { play }
@@ -379,20 +379,6 @@ test "timings beyond the goal don't make up for the other build's" with test_tab
     measure_both(keeper, osprey, "100 100 100", "100 100 100")
     measure(keeper, heron, "v1", about(100, times: 4))
     expect advice(against_v1(keeper, 2)) == "2 of v1 and 2 of v2 on osprey #1"
-  })
-}
-
-test "a form that was opened for one build and left doesn't stand in for the other's"
-    with test_tabs {
-  play(() => {
-    Lab { keeper, osprey, .. } = fresh_lab(build_count: 3)
-    measure_both(keeper, osprey, "100", "100")
-    tab = against_v1(keeper, 2)
-    tab.click("Record v1 on osprey #1")
-    tab.type(timings_field, "7 7")
-    tab.back()
-    tab.click("Record v2 on osprey #1")
-    expect tab.value("Build") == "v2" and tab.value(timings_field) == ""
   })
 }
 

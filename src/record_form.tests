@@ -1,14 +1,147 @@
-// The record form keeps the build and the setup that were last chosen in it.
+// The record form: what it saves, what it says, and which build and setup it has.
 import random
 import test_tabs { BrowserTab, css, role }
 import server/scenarios { TestClient, wait }
-import ./lab { Lab, Seed, fresh_lab, has_chosen, logged, measure, save_timings, timings_field }
+import ../share/values { MachineId }
+import ./builds
+import ./lab {
+  Lab, Seed, add_build, add_machine, drawn_name, fresh_lab, has_chosen, joined, latest_setup,
+  logged, measure, renaming_build, replace_setup, save_timings, signed_in, timings_field,
+}
 import ./main { play }
 import ./setups { ShownSetup }
 
 with scenarios
 
 fn select(tab: BrowserTab, setup: ShownSetup) { tab.type("Setup", "{setup.label} (current)") }
+
+// Every timing, with the oldest first.
+fn saved(reader: TestClient) -> List<Text> {
+  logged(reader).reversed().map(it => "{it.micros.to_int(:down)} for {it.build} on {it.setup}")
+}
+
+// ## Saving
+
+test "a form keeps its setup if the keeper starts a new one meanwhile" with test_tabs {
+  play(() => {
+    keeper = signed_in("keeper")
+    setup = add_machine(keeper, "osprey")
+    tab = joined("ann").open_tab("/record")
+    tab.type("Build", "v1")
+    tab.type("Setup", "osprey #1 (current)")
+    tab.type(timings_field, "30, 10.5, 10")
+    expect tab.is_visible("3 timings, with a median of 10.5 µs")
+    _ = replace_setup(keeper, setup)
+    wait(1m)
+    expect tab.has_text(css(".alert.warning"), "osprey #1 is no longer in use.")
+
+    tab.set_network(each(:ok, :lost_reply(1)))
+    tab.click("Save timings")
+    wait(1m)
+    expect logged(keeper).map(entry => entry.setup) == List.filled(3, Text("osprey #1"))
+    expect tab.value(timings_field) == ""
+  })
+}
+
+test "no setup is selected for anyone, and a mistake is explained" with test_tabs {
+  play(() => {
+    _ = add_machine(signed_in("keeper"), "osprey")
+    tab = joined("ann").open_tab("/record?build=v1")
+    save_timings(tab, "12,5")
+    expect tab.has_text(css("body"), "Select the setup that you measured on.")
+    tab.type("Setup", "osprey #1 (current)")
+    tab.click("Save timings")
+    expect tab.has_text(css("body"), "“12,5” has a comma in it.")
+    expect tab.value(timings_field) == "12,5"
+    tab.type("Build", "\u{ad}")
+    save_timings(tab, "12.5")
+    expect tab.has_text(css("body"), "Enter a name that shows.")
+  })
+}
+
+fn crowded_line(number: Int) -> Text {
+  "Line {number} has more than one number. Put one timing on each line, or all of them on one line."
+}
+
+test "pasted lines with two numbers are refused, by the page and by the server alone"
+    with test_tabs {
+  play(() => {
+    keeper = signed_in("keeper")
+    setup = add_machine(keeper, "heron")
+    (pasted, refusal) = each(
+      ("1 250 µs\n1 260 µs\n1 270 µs", crowded_line(1)),
+      ("1. 12.4\n2. 12.6\n3. 12.5", crowded_line(1)),
+      ("12.4, 12.6\n13", crowded_line(1)),
+      ("12.4\n\n12.6; 12.5", crowded_line(3)),
+      ("\n12.4\n12.6 12.5", crowded_line(3)),
+      ("1 250\nfast", Text("“fast” isn't a timing.")),
+    )
+
+    expect measure(keeper, setup, "v9", pasted) fails e and e.message.starts_with(refusal)
+    tab = keeper.open_tab("/record?build=v9&setup={setup.id}")
+    tab.paste(timings_field, pasted)
+    expect not tab.screen().contains("with a median of")
+    tab.click("Save timings")
+    expect tab.has_text(css("form"), refusal) and tab.value(timings_field) == pasted
+    expect logged(keeper).is_empty() and keeper.send(Server.builds.list()).is_empty()
+
+    tab.type(timings_field, "12.4\n12.6")
+    expect tab.is_visible("2 timings, with a median of 12.5 µs")
+  })
+}
+
+// ## The build's name
+
+test "a build's name that's typed with other spacing is that build" with test_tabs {
+  play(() => {
+    keeper = signed_in("keeper")
+    setup = add_machine(keeper, "osprey")
+    measure(keeper, setup, "rc 1", "10")
+    tab = keeper.open_tab("/record?setup={setup.id}")
+    tab.type("Build", "RC1")
+    expect tab.texts(css("[role=option]")) == ["rc 1"]
+    save_timings(tab, "11")
+    expect logged(keeper).map(entry => entry.build) == ["rc 1", "rc 1"]
+  })
+}
+
+const new_build_notice = "will be added as a new build."
+
+test "the record form says so if its suggested build has been renamed meanwhile" with test_tabs {
+  play(() => {
+    keeper = signed_in("keeper")
+    _ = add_machine(keeper, "osprey")
+    (first, _) = (add_build(keeper, "v1"), add_build(keeper, "v2"))
+    tab = keeper.open_tab("/")
+    tab.click("Record v1 on osprey #1")
+    tab.type(timings_field, "10")
+    expect not tab.screen().contains(new_build_notice)
+    _ = keeper.send(renaming_build(first, "v1", each("v1.0", "first")))
+    wait(5s)
+    expect tab.screen().contains(new_build_notice)
+  })
+}
+
+test "the record form calls a build new just when saving adds one" (seed: Seed) with test_tabs {
+  set_time_limit(2m)
+  play(() => {
+    keeper = signed_in("keeper")
+    (setup, tab) = (add_machine(keeper, "osprey"), keeper.open_tab("/record"))
+    var rng = random.new(seed)
+    for _ in 0..10 {
+      name = drawn_name(edit rng)
+      tab.type("Build", name)
+      (said_new, count) = (tab.screen().contains(new_build_notice), build_count(keeper))
+      measure(keeper, setup, name, "10")
+      wait(1s)
+      expect build_count(keeper) == count + Int(said_new)
+    }
+  })
+}
+
+fn build_count(reader: TestClient) -> Int { reader.send(Server.builds.list()).size }
+
+// ## Keeping the last choice
 
 type Return = by_reload | from_log
 
@@ -22,12 +155,46 @@ fn come_back(tab: BrowserTab, way: Return) {
   }
 }
 
-// Every timing, with the oldest first.
-fn saved(reader: TestClient) -> List<Text> {
-  logged(reader).reversed().map(it => "{it.micros.to_int(:down)} for {it.build} on {it.setup}")
+test "Back doesn't move typed timings to another setup" with test_tabs {
+  play(() => {
+    Lab { keeper, osprey, heron, .. } = fresh_lab()
+    tab = keeper.open_tab("/record?build=v1&setup={heron.id}")
+    tab.click("Record")
+    select(tab, osprey)
+    tab.type(timings_field, "20")
+    tab.back()
+    tab.click("Save timings")
+    expect logged(keeper).map(entry => entry.setup) == ["osprey #1"]
+  })
 }
 
-test "case 1: typed timings come back with the setup that was selected last" with test_tabs {
+test "a reload keeps the setup that was selected, and not the one that was suggested"
+    with test_tabs {
+  play(() => {
+    Lab { keeper, osprey, heron, .. } = fresh_lab()
+    tab = keeper.open_tab("/record?build=v1&setup={heron.id}")
+    select(tab, osprey)
+    save_timings(tab, "20")
+    tab.reload()
+    expect tab.value("Setup") == "{osprey.id}"
+  })
+}
+
+test "a form that was opened for one build and left doesn't stand in for the other's"
+    with test_tabs {
+  play(() => {
+    Lab { ann, osprey, .. } = fresh_lab()
+    for build in ["v1", "v2"] { measure(ann, osprey, build, "100") }
+    tab = ann.open_tab("/?baseline=1&candidate=2")
+    tab.click("Record v1 on osprey #1")
+    tab.type(timings_field, "7 7")
+    tab.back()
+    tab.click("Record v2 on osprey #1")
+    expect tab.value("Build") == "v2" and tab.value(timings_field) == ""
+  })
+}
+
+test "typed timings come back with the setup that was selected last" with test_tabs {
   play(() => {
     Lab { ann, osprey, heron, .. } = fresh_lab(build_count: 2)
     measure(ann, heron, "v1", "10")
@@ -45,8 +212,7 @@ test "case 1: typed timings come back with the setup that was selected last" wit
   })
 }
 
-test "case 2: Back and a reload keep the last setup, and a link that names one changes it"
-    with test_tabs {
+test "Back and a reload keep the last setup, and a link that names one changes it" with test_tabs {
   play(() => {
     Lab { ann, osprey, heron, .. } = fresh_lab(build_count: 2)
     tab = ann.open_tab("/record")
@@ -70,7 +236,7 @@ test "case 2: Back and a reload keep the last setup, and a link that names one c
   })
 }
 
-test "case 3: the form doesn't go back to the build that it was opened for" with test_tabs {
+test "the form doesn't go back to the build that it was opened for" with test_tabs {
   play(() => {
     Lab { ann, heron, .. } = fresh_lab(build_count: 2)
     tab = ann.open_tab("/builds/2")
@@ -307,4 +473,47 @@ fn save_if_ready(ann: TestClient, tab: BrowserTab, edit walk: Walk) {
 
   // A save leads back to the comparison that asked for it.
   if tab.address() != from { (walk.behind, walk.ahead) = (walk.behind + 1, 0) }
+}
+
+type ShortMove = select | type_timings | save | turn | reload | away | new_setup
+
+test "wherever typed timings are shown, it's with the setup that was selected for them" (seed: Seed)
+    with test_tabs {
+  set_time_limit(2m)
+  play(() => {
+    keeper = signed_in("keeper")
+    _ = (add_machine(keeper, "osprey"), add_machine(keeper, "heron"))
+
+    // The history has a suggestion's address and then the plain one. A turn goes to the other.
+    tab = keeper.open_tab("/record?build=v1&setup=2")
+    var rng = random.new(seed), selected_for = Map<Text, Text>(), can_go_forward = false
+    var is_at_first = true
+    for step in 1..=40 {
+      move = rng.choice(ShortMove.all) else never
+      match move {
+        :select => tab.type("Setup", rng.choice(tab.texts(css("option"))[1..]) else never)
+        :type_timings => tab.type(timings_field, "{step}")
+        :save => tab.click("Save timings")
+        :turn if not is_at_first => tab.back()
+        :turn if can_go_forward => tab.forward()
+        :turn => tab.click("Record")
+        :reload => tab.reload()
+        :away => {
+          tab.click("Machines")
+          tab.back()
+        }
+        :new_setup => _ = replace_setup(keeper, latest_setup(keeper, MachineId(rng.between(1, 2))))
+      }
+
+      if move is :turn { is_at_first = not is_at_first }
+      if move is :turn | :away { can_go_forward = move is :turn }
+      wait(2s)
+      (typed, setup) = (tab.value(timings_field), tab.value("Setup"))
+      if typed.is_empty() { continue }
+      if move is :select | :type_timings { selected_for[typed] = setup }
+
+      // With none selected, the form asks for one.
+      expect setup == "0" or selected_for.get(typed) == setup
+    }
+  })
 }
