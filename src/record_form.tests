@@ -2,18 +2,23 @@
 import random
 import test_tabs { BrowserTab, css, role }
 import server/scenarios { TestClient, wait }
-import ../share/values { MachineId }
 import ./builds
 import ./lab {
-  Lab, Seed, add_build, add_machine, drawn_name, fresh_lab, has_chosen, joined, latest_setup,
-  logged, measure, renaming_build, replace_setup, save_timings, signed_in, timings_field,
+  Lab, Seed, add_build, add_machine, drawn_name, fresh_lab, has_chosen, joined, logged, measure,
+  renaming_build, replace_setup, save_timings, signed_in, timings_field,
 }
+import ./machines
 import ./main { play }
 import ./setups { ShownSetup }
 
 with scenarios
 
-fn select(tab: BrowserTab, setup: ShownSetup) { tab.type("Setup", "{setup.label} (current)") }
+// What the Setup field holds while none is selected.
+const no_setup = "0"
+
+fn select(tab: BrowserTab, setup: ShownSetup) {
+  tab.type("Setup", "{setup.label} ({setup.status.name})")
+}
 
 // Every timing, with the oldest first.
 fn saved(reader: TestClient) -> List<Text> {
@@ -324,7 +329,7 @@ test "the form asks again for a choice that the browser couldn't store" with tes
     tab.set_storage_full(true)
     select(tab, heron)
     tab.reload()
-    expect tab.value("Build") == "" and tab.value("Setup") == "0"
+    expect tab.value("Build") == "" and tab.value("Setup") == no_setup
     save_timings(tab, "21")
     expect tab.screen().contains("Enter a build's name") and saved(ann).is_empty()
   })
@@ -352,46 +357,60 @@ type Move =
   | pick_build
   | select_setup
   | type_timings
-  | save_timings
+  | save
   | open_form
   | open_log
+  | glance_at_machines
   | follow_build
   | follow_advice
   | open_address
   | back
   | forward
   | reload
+  | keeper_starts_setup
 
-const likelier: List<Move> = [:type_timings, :type_timings, :back, :back, :back, :forward, :forward]
+const likelier: List<Move> = [
+  :type_timings, :type_timings, :type_timings, :select_setup, :open_form, :back, :back, :back,
+  :forward, :forward, :reload,
+]
 
 // What the person has done, with no thought for how the page keeps it.
 data Walk {
   build: Text = "",
-  setup: Text = "0",
+  setup: ShownSetup? = none,
   chosen_for: Map<Text, (Text, Text)> = Map(),  // the last build and setup for each typed timing
   behind: Int = 0,                              // how many times Back can be pressed
   ahead: Int = 0,
 }
 
+// What a move uses, if it needs a build, a setup or a timing.
+data Drawn { build: Text, setup: ShownSetup, timing: Text }
+
 test "however someone moves, the form has their last choice, and a timing has its own" (seed: Seed)
     with test_tabs {
-  set_time_limit(2m)
+  set_time_limit(5m)
   play(() => {
-    Lab { ann, osprey, heron, .. } = fresh_lab(build_count: 2)
-    tab = ann.open_tab("/record")
-    var rng = random.new(seed), walk = Walk {}
-    for step in 1..=80 {
+    lab = fresh_lab(build_count: 2)
+    (address, start) = if seed % 2 == 0 {
+      (Text("/record"), Walk {})
+    } else {
+      ("/record?build=v1&setup={lab.heron.id}", Walk { build: "v1", setup: lab.heron })
+    }
+
+    tab = lab.ann.open_tab(address)
+    var rng = random.new(seed), walk = start
+    for step in 1..=140 {
       move = rng.choice(Move.all + likelier) else never
-      (build, setup) = (rng.between(1, 2), rng.choice([copy osprey, copy heron]) else never)
-      is_entry = move is :type_build | :pick_build | :select_setup | :type_timings | :save_timings
+      is_entry = move is :type_build | :pick_build | :select_setup | :type_timings | :save
       if is_entry and not tab.is_visible(timings_field) { continue }
-      make_move(ann, tab, edit walk, move, build, setup, "{step}")
-      wait(1s)
+      setup = rng.choice(setups_for(lab, move)) else never
+      walk.make(move, Drawn { build: "v{rng.between(1, 2)}", setup, timing: "{step}" }, lab, tab)
+      wait(2s)
       if not tab.is_visible(timings_field) { continue }
 
       shown = (tab.value("Build"), tab.value("Setup"))
       typed = tab.value(timings_field)
-      expect shown == (walk.build, walk.setup)
+      expect shown == (walk.build, walk.setup.map(it => "{it.id}") else no_setup)
       if typed.is_empty() { continue }
       if is_entry { walk.chosen_for[typed] = shown }
       expect walk.chosen_for.get(typed) == shown
@@ -399,63 +418,54 @@ test "however someone moves, the form has their last choice, and a timing has it
   })
 }
 
-fn make_move(
-  ann: TestClient,
-  tab: BrowserTab,
-  edit walk: Walk,
-  move: Move,
-  build: Int,
-  setup: ShownSetup,
-  timing: Str,
-) {
-  (name, id) = ("v{build}", "{setup.id}")
+// Any setup can be chosen, but only one that's in use is advised or replaced.
+fn setups_for(lab: Lab, move: Move) -> List<ShownSetup> {
+  all = lab.ann.send(Server.machines.list()).flat_map(machine => machine.setups)
+  all.filter(it => it.status is :current or move is not :follow_advice | :keeper_starts_setup)
+}
+
+fn Walk.make(edit self, move: Move, drawn: Drawn, lab: Lab, tab: BrowserTab) {
+  Drawn { build, setup, timing } = drawn
   match move {
     :type_build => {
-      tab.type("Build", name)
+      tab.type("Build", build)
       tab.press("escape")
     }
     :pick_build => {
       tab.type("Build", "v")
-      tab.click(css("[role=option]", text: name))
+      tab.click(css("[role=option]", text: build))
     }
     :select_setup => select(tab, setup)
     :type_timings => tab.type(timings_field, timing)
-    :save_timings => save_if_ready(ann, tab, edit walk)
-    :open_form => walk.follow(tab, "Record")
-    :open_log => walk.follow(tab, "Log")
-    :follow_build => {
-      walk.follow(tab, "Builds")
-      walk.follow(tab, name)
-      walk.follow(tab, "Record timings")
+    :save => @save(lab.ann, tab)
+    :open_form => @follow(tab, "Record")
+    :open_log => @follow(tab, "Log")
+    :glance_at_machines => {
+      @follow(tab, "Machines")
+      @go_back(tab)
     }
+    :follow_build => for link in ["Builds", build, "Record timings"] { @follow(tab, link) }
     :follow_advice => {
-      walk.follow(tab, "Compare")
-      link = "Record {name} on {setup.label}"
+      @follow(tab, "Compare")
+      link = "Record {build} on {setup.label}"
       if not tab.is_visible(link) { return }
-      walk.follow(tab, link)
+      @follow(tab, link)
     }
     :open_address => {
-      tab.visit("/record?build={name}&setup={id}")
-      (walk.behind, walk.ahead) = (walk.behind + 1, 0)
+      tab.visit("/record?build={build}&setup={setup.id}")
+      (@behind, @ahead) = (@behind + 1, 0)
     }
-    :back => while walk.behind > 0 {
-      tab.back()
-      (walk.behind, walk.ahead) = (walk.behind - 1, walk.ahead + 1)
-      if tab.is_visible(timings_field) { break }
-    }
-    :forward => while walk.ahead > 0 {
-      tab.forward()
-      (walk.behind, walk.ahead) = (walk.behind + 1, walk.ahead - 1)
-      if tab.is_visible(timings_field) { break }
-    }
+    :back => @go_back(tab)
+    :forward => @go_forward(tab)
     :reload => tab.reload()
+    :keeper_starts_setup => _ = replace_setup(lab.keeper, setup)
   }
 
   if move is :type_build | :pick_build | :follow_build | :follow_advice | :open_address {
-    walk.build = name
+    @build = build
   }
 
-  if move is :select_setup | :follow_advice | :open_address { walk.setup = id }
+  if move is :select_setup | :follow_advice | :open_address { @setup = setup }
 }
 
 fn Walk.follow(edit self, tab: BrowserTab, link: Str) {
@@ -464,56 +474,33 @@ fn Walk.follow(edit self, tab: BrowserTab, link: Str) {
   (@behind, @ahead) = (@behind + Int(tab.address() != from), 0)
 }
 
-fn save_if_ready(ann: TestClient, tab: BrowserTab, edit walk: Walk) {
-  (typed, from) = (tab.value(timings_field), tab.address())
-  if typed.is_empty() or walk.build.is_empty() or walk.setup == "0" { return }
-  tab.click("Save timings")
-  label = if walk.setup == "1" { "osprey #1" } else { "heron #1" }
-  expect saved(ann).last() == "{typed} for {walk.build} on {label}"
-
-  // A save leads back to the comparison that asked for it.
-  if tab.address() != from { (walk.behind, walk.ahead) = (walk.behind + 1, 0) }
+// These two go on until they come to the form, or to the end of the history.
+fn Walk.go_back(edit self, tab: BrowserTab) {
+  while @behind > 0 {
+    tab.back()
+    (@behind, @ahead) = (@behind - 1, @ahead + 1)
+    if tab.is_visible(timings_field) { break }
+  }
 }
 
-type ShortMove = select | type_timings | save | turn | reload | away | new_setup
+fn Walk.go_forward(edit self, tab: BrowserTab) {
+  while @ahead > 0 {
+    tab.forward()
+    (@behind, @ahead) = (@behind + 1, @ahead - 1)
+    if tab.is_visible(timings_field) { break }
+  }
+}
 
-test "wherever typed timings are shown, it's with the setup that was selected for them" (seed: Seed)
-    with test_tabs {
-  set_time_limit(2m)
-  play(() => {
-    keeper = signed_in("keeper")
-    _ = (add_machine(keeper, "osprey"), add_machine(keeper, "heron"))
+// Save is pressed even if something is missing, and then it has to save nothing.
+fn Walk.save(edit self, ann: TestClient, tab: BrowserTab) {
+  (typed, from, earlier) = (tab.value(timings_field), tab.address(), saved(ann))
+  tab.click("Save timings")
+  if not typed.is_empty() and not @build.is_empty() and @setup is some(setup) {
+    expect saved(ann).last() == "{typed} for {@build} on {setup.label}"
+  } else {
+    expect saved(ann) == earlier
+  }
 
-    // The history has a suggestion's address and then the plain one. A turn goes to the other.
-    tab = keeper.open_tab("/record?build=v1&setup=2")
-    var rng = random.new(seed), selected_for = Map<Text, Text>(), can_go_forward = false
-    var is_at_first = true
-    for step in 1..=40 {
-      move = rng.choice(ShortMove.all) else never
-      match move {
-        :select => tab.type("Setup", rng.choice(tab.texts(css("option"))[1..]) else never)
-        :type_timings => tab.type(timings_field, "{step}")
-        :save => tab.click("Save timings")
-        :turn if not is_at_first => tab.back()
-        :turn if can_go_forward => tab.forward()
-        :turn => tab.click("Record")
-        :reload => tab.reload()
-        :away => {
-          tab.click("Machines")
-          tab.back()
-        }
-        :new_setup => _ = replace_setup(keeper, latest_setup(keeper, MachineId(rng.between(1, 2))))
-      }
-
-      if move is :turn { is_at_first = not is_at_first }
-      if move is :turn | :away { can_go_forward = move is :turn }
-      wait(2s)
-      (typed, setup) = (tab.value(timings_field), tab.value("Setup"))
-      if typed.is_empty() { continue }
-      if move is :select | :type_timings { selected_for[typed] = setup }
-
-      // With none selected, the form asks for one.
-      expect setup == "0" or selected_for.get(typed) == setup
-    }
-  })
+  // A save leads back to the comparison that asked for it.
+  if tab.address() != from { (@behind, @ahead) = (@behind + 1, 0) }
 }
