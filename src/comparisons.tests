@@ -3,8 +3,8 @@ import test_tabs { BrowserTab, css }
 import server/scenarios { TestClient, wait }
 import ../share/values { MachineId }
 import ./lab {
-  Seed, add_build, add_machine, measure, replace_setup, restoring, save_timings, signed_in,
-  timing_of, withdrawing,
+  Seed, add_build, add_machine, against_v1, fresh_lab, measure, replace_setup, restoring, said,
+  save_timings, signed_in, timing_of, withdrawing,
 }
 import ./machines
 import ./main { play }
@@ -205,6 +205,52 @@ test "the comparison ends as the pair that was chosen last, however slow each re
       (from, to) = ("v{pair.0}", "v{pair.1}")
       expect shown(tab)[..2] == [from, to]
       if from != to { expect tab.texts(css(".chain .build")) == [from, to] }
+    }
+  })
+}
+
+// ## Layout
+
+test "Swap lines up with its fields" with test_tabs {
+  play(() => {
+    tab = fresh_lab(build_count: 3).keeper.open_tab("/")
+    for width in [1280, 360] {
+      tab.resize(width, 800)
+      swap = tab.bounding_box("Swap")
+      for field in tab.bounding_boxes(css(".pickers input")) {
+        expect (field.y, field.height) == (swap.y, swap.height)
+      }
+    }
+  })
+}
+
+test "a comparison and a gap fit a phone, with the longest names and the largest figures"
+    with test_tabs {
+  play(() => {
+    keeper = signed_in("keeper")
+    (v1, v2, v3) = ("W".repeat(60), "M".repeat(60), "Q".repeat(60))
+    (first, second) = (add_machine(keeper, v1), add_machine(keeper, v2))
+    measure(keeper, first, v1, "0.001 ".repeat(5))
+    measure(keeper, first, v2, "999999999.999 ".repeat(5))
+    measure(
+      keeper,
+      second,
+      v1,
+      "0.001 0.002 999999990.001 999999995.001 999999996.002 999999999.999",
+    )
+    measure(
+      keeper,
+      second,
+      v2,
+      "0.001 999999990.001 999999995.001 999999996.002 999999997.001 999999999.999",
+    )
+    _ = add_build(keeper, v3)
+    tab = against_v1(keeper, 2)
+    expect said(tab)[..2] == ["Too close to call", "Another setup disagrees"]
+    tab.resize(320, 800)
+    for candidate in [2, 3] {
+      tab.visit("/?baseline=1&candidate={candidate}")
+      expect not tab.overflows_horizontally(css("html, .card, .card :is(p, li, a, small, strong)"))
     }
   })
 }

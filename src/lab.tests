@@ -5,7 +5,7 @@
 // name ends in "ing" only makes a call, for a test to send in either way.
 import calls { Edit, ExportCall, Seen }
 import random
-import test_tabs { BrowserTab }
+import test_tabs { BrowserTab, css }
 import extra/data_table { Query }
 import server/scenarios {
   Checkpoint, TestClient, anonymous, as_user, becomes_true, checkpoint, last_as_reply,
@@ -167,4 +167,38 @@ pub fn save_timings(tab: BrowserTab, typed: Str) {
 
 pub fn has_chosen(tab: BrowserTab, build: Str, setup: ShownSetup) -> Bool {
   tab.value("Build") == build and tab.value("Setup") == "{setup.id}"
+}
+
+// ## Comparisons
+
+// The five timings from 2 below to 2 above, so many times over.
+pub fn about(time: Int, times: Int = 1) -> Text {
+  "{time - 2} {time - 1} {time} {time + 1} {time + 2} ".repeat(times)
+}
+
+pub fn measure_both(keeper: TestClient, setup: ShownSetup, v1: Str, v2: Str) {
+  measure(keeper, setup, "v1", v1)
+  measure(keeper, setup, "v2", v2)
+}
+
+pub fn measure_two_links(keeper: TestClient, osprey: ShownSetup, heron: ShownSetup) {
+  measure_both(keeper, osprey, about(100), about(110))
+  measure(keeper, heron, "v2", about(200))
+  measure(keeper, heron, "v3", about(186))
+}
+
+pub fn against_v1(reader: TestClient, candidate: Int) -> BrowserTab {
+  reader.open_tab("/?baseline=1&candidate={candidate}")
+}
+
+// The badges, the sentence, and any range and line about rounding.
+pub fn said(tab: BrowserTab) -> List<Text> {
+  tab.texts(css(".badges .badge, .verdict, .range, .rounding"))
+}
+
+pub fn advice_shown(tab: BrowserTab) -> Text { tab.texts(css(".advice")).join("") }
+
+// The other setups under each link, with their marks and the count of any left out.
+pub fn others_shown(tab: BrowserTab) -> List<Text> {
+  tab.texts(css(".others a, .others .badge, .others p"))
 }

@@ -18,7 +18,7 @@ fn shown(tab: BrowserTab) -> List<Text> { tab.texts(css(".typical :is(a, strong,
 // Each build in the list, its time, and where that's from.
 fn listed(tab: BrowserTab) -> List<Text> { tab.texts(css("td .build, .headline > *")) }
 
-test "case 1: a build's screen has its median, count, fastest, slowest and machine" with test_tabs {
+test "a build's screen has its median, count, fastest, slowest and machine" with test_tabs {
   play(() => {
     Lab { ann, osprey, .. } = fresh_lab()
     measure(ann, osprey, "v1", "102 98 100 101 99")
@@ -30,7 +30,7 @@ test "case 1: a build's screen has its median, count, fastest, slowest and machi
   })
 }
 
-test "case 2: halfway between two timings is exact" with test_tabs {
+test "halfway between two timings is exact" with test_tabs {
   play(() => {
     Lab { ann, osprey, .. } = fresh_lab()
     measure(ann, osprey, "v1", "10 10.001")
@@ -40,7 +40,7 @@ test "case 2: halfway between two timings is exact" with test_tabs {
   })
 }
 
-test "case 3: everyone's timings count, except while they're withdrawn" with test_tabs {
+test "everyone's timings count, except while they're withdrawn" with test_tabs {
   play(() => {
     Lab { ann, osprey, .. } = fresh_lab()
     bo = joined("Bo")
@@ -62,7 +62,7 @@ test "case 3: everyone's timings count, except while they're withdrawn" with tes
   })
 }
 
-test "case 4: a build with no timing that counts isn't measured yet" with test_tabs {
+test "a build with no timing that counts isn't measured yet" with test_tabs {
   play(() => {
     Lab { keeper, ann, osprey, .. } = fresh_lab()
     _ = add_build(ann, "v1")
@@ -80,7 +80,7 @@ test "case 4: a build with no timing that counts isn't measured yet" with test_t
   })
 }
 
-test "case 5: the list has the newest build first, and a comparison is as it was" with test_tabs {
+test "the list has the newest build first, and a comparison uses the same times" with test_tabs {
   play(() => {
     Lab { ann, osprey, .. } = fresh_lab()
     measure(ann, osprey, "v1", "98 99 100 101 102")
@@ -95,7 +95,7 @@ test "case 5: the list has the newest build first, and a comparison is as it was
   })
 }
 
-test "case 6: a renamed and retired machine's timings still count" with test_tabs {
+test "a renamed and retired machine's timings still count" with test_tabs {
   play(() => {
     Lab { keeper, ann, osprey, .. } = fresh_lab()
     measure(ann, osprey, "v1", "102 98 100 101 99")
@@ -108,7 +108,7 @@ test "case 6: a renamed and retired machine's timings still count" with test_tab
   })
 }
 
-test "case 7: a visitor is asked to sign in, and gets no figure" with test_tabs {
+test "a visitor is asked to sign in, and gets no figure" with test_tabs {
   play(() => {
     Lab { ann, osprey, .. } = fresh_lab()
     measure(ann, osprey, "v1", "102 98 100 101 99")
@@ -120,7 +120,7 @@ test "case 7: a visitor is asked to sign in, and gets no figure" with test_tabs 
   })
 }
 
-test "case 8: the largest time fits a phone, even with the longest names" with test_tabs {
+test "the largest time fits a phone, even with the longest names" with test_tabs {
   play(() => {
     keeper = signed_in("keeper")
     (machine, build) = each(("osprey", "v1"), ("W".repeat(60), "M".repeat(60)))
