@@ -1,11 +1,7 @@
-import test_tabs { open_tab }
-import server/scenarios { Reply, anonymous, checkpoint }
-import ./lab { joined, mailed_code, sign_in_by_form, signed_in }
+import test_tabs { css, open_tab }
+import server/scenarios { anonymous, checkpoint }
+import ./lab { Lab, fresh_lab, joined, listed, sign_in_by_form, signed_in }
 import ./main { play }
-
-fn post_join(name: Str, code: Text?) -> Reply {
-  anonymous().post_call(Server.account.join(name, "{name}@example.com", "a-password", code))
-}
 
 test "signing in takes the right password, which its owner can change" with scenarios, test_tabs {
   play(() => {
@@ -21,14 +17,25 @@ test "signing in takes the right password, which its owner can change" with scen
   })
 }
 
-test "nobody joins without the code that was mailed to their address" with scenarios {
+test "a visitor is only offered a sign-in, and a call to join is refused"
+    with scenarios, test_tabs {
   play(() => {
+    Lab { keeper, .. } = fresh_lab()
+    tab = open_tab("/")
+    expect tab.is_visible("No account yet? Ask the lab keeper to invite you.")
+    expect tab.texts(css("button")) == ["Sign in"]
+
     since = checkpoint()
-    _ = post_join("ann", none)
-    code = if anyone_may_join { mailed_code("ann", since) } else { "" }
-    refusal = if anyone_may_join { "That code is wrong" } else { "You need an invitation" }
-    expect post_join("bo", code).contains(refusal)
-    expect anonymous().send(Server.account.sign_in("bo@example.com", "a-password")) fails _
+    for code in [none, some(Text("")), some(Text("123456"))] {
+      joining = Server.account.join("Cy", "cy@example.com", "a-password", code)
+      expect anonymous().send(joining) fails e
+        and e.kind is :forbidden
+        and e.message == "You need an invitation to join."
+    }
+
+    scenarios.wait(1m)
+    expect since.outgoing_calls("MAIL").is_empty() and listed(keeper) == ["Lab keeper", "Ann"]
+    expect anonymous().send(Server.account.sign_in("cy@example.com", "a-password")) fails _
   })
 }
 

@@ -3,8 +3,8 @@ import test_tabs { BrowserTab, css }
 import server/scenarios { TestClient, wait }
 import ../share/values { MachineId }
 import ./lab {
-  Seed, add_build, add_machine, against_v1, fresh_lab, measure, replace_setup, restoring, said,
-  save_timings, signed_in, timing_of, withdrawing,
+  Lab, Seed, add_build, add_machine, against_v1, fresh_lab, measure, measure_both, replace_setup,
+  restoring, said, save_timings, signed_in, timing_of, withdrawing,
 }
 import ./machines
 import ./main { play }
@@ -78,6 +78,49 @@ test "the newest two builds are compared at first, and a retired machine isn't s
     keeper = stocked_lab()
     keeper.send(Server.machines.set_retired(MachineId(1), true))
     expect keeper.open_tab("/").texts(css(".suggestion")) == ["Measure v3 and v4 on heron #2"]
+  })
+}
+
+test "with every machine retired there's no suggestion, until one is put back in use"
+    with test_tabs {
+  play(() => {
+    Lab { keeper, ann, osprey, heron } = fresh_lab()
+    measure(ann, osprey, "v1", "10")
+    measure(ann, heron, "v2", "20")
+    for it in [copy osprey, heron] {
+      keeper.send(Server.machines.set_retired(it.machine_id, true))
+    }
+
+    tab = ann.open_tab("/")
+    expect tab.is_visible("Not comparable yet") and tab.count(css(".suggestion")) == 0
+    expect tab.is_visible(
+      "No machine is in use. Ask the keeper for one, and measure both builds on it."
+    )
+
+    office = keeper.open_tab("/machines/{osprey.machine_id}", browser: "office")
+    office.click("More actions")
+    office.click("Put back in use")
+    wait(5s)
+    expect tab.texts(css(".outcome li :is(.suggestion, small)"))
+      == ["Measure v2 on osprey #1", "Gives a direct comparison"]
+  })
+}
+
+test "only two different builds that exist get an answer" with test_tabs {
+  play(() => {
+    Lab { ann, heron, .. } = fresh_lab()
+    measure_both(ann, heron, "10", "20")
+    tab = ann.open_tab("/")
+    tab.type("Baseline", "v9")
+    tab.press("tab")
+    expect shown(tab) == ["v1", "v2", "v2 takes 100.0% more time than v1"]
+
+    tab.type("Baseline", "v2")
+    tab.press("enter")
+    expect tab.is_visible("Choose two different builds.") and said(tab).is_empty()
+
+    tab.visit("/?baseline=1&candidate=9")
+    expect tab.texts(css("h1")) == ["There's no such build."]
   })
 }
 

@@ -176,9 +176,9 @@ pub fn about(time: Int, times: Int = 1) -> Text {
   "{time - 2} {time - 1} {time} {time + 1} {time + 2} ".repeat(times)
 }
 
-pub fn measure_both(keeper: TestClient, setup: ShownSetup, v1: Str, v2: Str) {
-  measure(keeper, setup, "v1", v1)
-  measure(keeper, setup, "v2", v2)
+pub fn measure_both(author: TestClient, setup: ShownSetup, v1: Str, v2: Str) {
+  measure(author, setup, "v1", v1)
+  measure(author, setup, "v2", v2)
 }
 
 pub fn measure_two_links(keeper: TestClient, osprey: ShownSetup, heron: ShownSetup) {

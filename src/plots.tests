@@ -35,3 +35,15 @@ test "wild timings are counted at each end, and a plot of one value has one labe
     expect (tab.count(css(".dot.below")), tab.count(css(".dot.above"))) == (1, 2)
   })
 }
+
+// Three quarters of ten is rounded down to seven. Eight would take in 105, and leave none wild.
+test "three timings in ten can be wild" with test_tabs {
+  play(() => {
+    Lab { ann, heron, .. } = fresh_lab()
+    measure_both(ann, heron, "100 100.1 100.2 100.3 105", "100 100.1 100.2 105 105")
+    tab = against_v1(ann, 2)
+    expect tab.texts(css(".axis span")) == ["100 µs", "100.3 µs"]
+    expect tab.texts(css(".strip :is(.build, .wild)"))
+      == ["v1", "Off the scale: 105 µs", "v2", "Off the scale: 2 timings, 105 µs"]
+  })
+}

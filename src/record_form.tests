@@ -5,7 +5,7 @@ import server/scenarios { TestClient, wait }
 import ./builds
 import ./lab {
   Lab, Seed, add_build, add_machine, drawn_name, fresh_lab, has_chosen, joined, logged, measure,
-  renaming_build, replace_setup, save_timings, signed_in, timings_field,
+  renaming_build, replace_setup, save_timings, sign_in_by_form, signed_in, timings_field,
 }
 import ./machines
 import ./main { play }
@@ -15,6 +15,10 @@ with scenarios
 
 // What the Setup field holds while none is selected.
 const no_setup = "0"
+
+fn has_no_choice(tab: BrowserTab) -> Bool {
+  tab.value("Build") == "" and tab.value("Setup") == no_setup
+}
 
 fn select(tab: BrowserTab, setup: ShownSetup) {
   tab.type("Setup", "{setup.label} ({setup.status.name})")
@@ -26,6 +30,33 @@ fn saved(reader: TestClient) -> List<Text> {
 }
 
 // ## Saving
+
+test "a lab with no machine has no form" with test_tabs {
+  play(() => {
+    tab = joined("Ann").open_tab("/record")
+    expect tab.is_visible("The keeper has to add a machine before timings can be recorded.")
+    expect tab.count(css("form")) == 0
+  })
+}
+
+test "a save empties the timings, and keeps the build, the setup and the note" with test_tabs {
+  play(() => {
+    Lab { ann, heron, .. } = fresh_lab()
+    tab = ann.open_tab("/record")
+    tab.type("Build", "v1")
+    select(tab, heron)
+    tab.type("Note (optional)", "cold cache")
+    save_timings(tab, "12.4\u{3bc}s 12.6")  // That's the Greek letter, and not the micro sign.
+    expect has_chosen(tab, "v1", heron) and tab.value("Note (optional)") == "cold cache"
+    expect tab.value(timings_field) == ""
+
+    save_timings(tab, "13")
+    expect logged(ann).map(it => it.micros) == [13, 12.6, 12.4]
+    for it in logged(ann) {
+      expect it.build == "v1" and it.setup == "heron #1" and it.note == "cold cache"
+    }
+  })
+}
 
 test "a form keeps its setup if the keeper starts a new one meanwhile" with test_tabs {
   play(() => {
@@ -322,6 +353,42 @@ test "each tab has its own choice" with test_tabs {
   })
 }
 
+test "neither a copy of the address nor the next person to sign in gets a link's choice"
+    with test_tabs {
+  play(() => {
+    Lab { ann, heron, .. } = fresh_lab(build_count: 1)
+    tab = ann.open_tab("/record?build=v1&setup={heron.id}")
+    expect has_chosen(tab, "v1", heron)
+    expect has_no_choice(ann.open_tab(tab.address()))
+
+    tab.click("Sign out")
+    sign_in_by_form(tab, "keeper")
+    tab.click("Record")
+    expect has_no_choice(tab)
+  })
+}
+
+// A tab that stays open through a new release still has what the last one stored.
+test "a stored choice is read, and a setup of 0 is none, there or in a link" with test_tabs {
+  play(() => {
+    Lab { ann, heron, .. } = fresh_lab()
+    tab = ann.open_tab("/log")
+    (stored, address, expected) = each(
+      ("2", "/record", Text("{heron.id}")),
+      ("0", "/record", Text(no_setup)),
+      ("2", "/record?setup=0", Text(no_setup)),
+    )
+
+    choice = `{"build":"v1","setup":SETUP,"form_key":1,"shown_at":"/record?chosen=true"}`
+    tab.store(:session, "record form", choice.replace("SETUP", stored))
+    tab.visit(address)
+    expect tab.value("Build") == "v1" and tab.value("Setup") == expected
+    expect tab.address() == "/record?chosen=true"
+    save_timings(tab, "10")
+    expect tab.screen().contains("Select the setup that you") == (expected == no_setup)
+  })
+}
+
 test "the form asks again for a choice that the browser couldn't store" with test_tabs {
   play(() => {
     Lab { ann, osprey, heron, .. } = fresh_lab(build_count: 2)
@@ -329,7 +396,7 @@ test "the form asks again for a choice that the browser couldn't store" with tes
     tab.set_storage_full(true)
     select(tab, heron)
     tab.reload()
-    expect tab.value("Build") == "" and tab.value("Setup") == no_setup
+    expect has_no_choice(tab)
     save_timings(tab, "21")
     expect tab.screen().contains("Enter a build's name") and saved(ann).is_empty()
   })
