@@ -11,10 +11,10 @@ import ../../src/timings
 import ./build_search { is_new, name_contains, named_first }
 import ./figures
 import ./layout { Field, Shell }
-import ./record_choice { Choice }
+import ./record_choice { last_choice, number_of, setup_with }
 
-// A suggestion links here with a build and a setup filled in, and the comparison to go back to.
-// `chosen` sets the address apart from the navigation's, so that Back from there stays in the form.
+// A link may name a build and a setup, and the comparison to go back to after a save. The form's
+// own build and setup are in `choice`, and never go in the address.
 view RecordScreen(
   edit build: Text? = none,
   edit setup: Int? = none,
@@ -25,47 +25,31 @@ view RecordScreen(
   live lab = await Server.machines.list()
   live known = await Server.builds.list()
 
-  var opened_with = record_choice.on_arrival(@build, @setup)
-
-  // These are two vars, since Stet doesn't put typing back in a form that has changed a record.
-  var build_name = @opened_with.build
-  var chosen_setup = @opened_with.setup
   var typed = ""
-  live found = @known.filter(it => name_contains(it, @build_name))
-  live matches = named_first(@found, @build_name).map(it => Text(it.name))
 
-  task keep_choice {
-    restart on @build_name, @chosen_setup, router.shown_url()
+  // What was typed on a page that has fallen behind was for its old choice, so it goes.
+  live choice = last_choice(@build, @setup, on.catch_up: @typed = "")
+  live found = @known.filter(it => name_contains(it, @choice.build))
+  live matches = named_first(@found, @choice.build).map(it => Text(it.name))
 
-    record_choice.keep(Choice {
-      build: @build_name,
-      setup: @chosen_setup,
-      form_key: @opened_with.form_key,
-      shown_at: router.shown_url(),
-    })
+  task tidy_address {
+    restart on @choice.build, @choice.setup, router.shown_url()
 
-    // A link chooses once, and not again at each reload.
+    // If a link's names stayed in the history, going back to it would choose them again.
     (@build, @setup) = (none, none)
-    @chosen = not @build_name.is_empty() or @chosen_setup != 0
-  }
 
-  // Back can wake a page that the browser had set aside, while a later one changed the choice.
-  task catch_up {
-    loop {
-      await Window.wait_for(["pageshow"])
-      last = record_choice.kept() else continue
-      if last.build == @build_name and last.setup == @chosen_setup { continue }
-      (@opened_with, @build_name, @chosen_setup, @typed) = (last, last.build, last.setup, "")
-    }
+    // Nothing reads this flag. It sets the address apart from the navigation's plain /record, so
+    // that a click there adds to the history, and Back then stays in the form.
+    @chosen = not @choice.build.is_empty() or @choice.setup is not none
   }
 
   action save(note: Note) {
     skip if running
 
-    name = Name.of(Text(@build_name.trim()))
+    name = Name.of(Text(@choice.build.trim()))
       else fail calls.invalid("Enter a build's name, of up to 60 characters.")
-    if @chosen_setup == 0 { fail calls.invalid("Select the setup that you measured on.") }
-    _ = await Server.timings.record(SetupId(@chosen_setup), name, @typed, note)
+    setup_id = @choice.setup else fail calls.invalid("Select the setup that you measured on.")
+    _ = await Server.timings.record(setup_id, name, @typed, note)
     @typed = ""
     toasts.show("Recorded for {name}.", kind: :success)
     if baseline is some(from) and candidate is some(to) {
@@ -82,24 +66,24 @@ view RecordScreen(
   if @lab.is_empty() {
     <p class="empty">"The keeper has to add a machine before timings can be recorded."</p>
   } else {
-    <form class="card" key={@opened_with.form_key} on.submit={save(form)}>
+    <form class="card" key={@choice.form_key} on.submit={save(form)}>
       <label>
         "Build"
         <combobox.Combobox
           aria-label="Build"
           placeholder="Choose one, or type a new name"
-          text={@build_name}
+          text={@choice.build}
           options={@matches[..min(@matches.size, 30)]}
-          on.input={@build_name = value}
-          on.pick={@build_name = value}
+          on.input={@choice.choose_build(value)}
+          on.pick={@choice.choose_build(value)}
         >
           view row(name) { {name} }
         </combobox.Combobox>
       </label>
-      if is_new(@known, @build_name) {
-        <p class="alert">"“{@build_name.trim()}” will be added as a new build."</p>
+      if is_new(@known, @choice.build) {
+        <p class="alert">"“{@choice.build.trim()}” will be added as a new build."</p>
       }
-      <SetupChoice lab={@lab} chosen={@chosen_setup} on.choose={@chosen_setup = value}/>
+      <SetupField lab={@lab} selected={@choice.setup} on.choose={@choice.choose_setup(value)}/>
       <label>
         "Timings in microseconds"
         <textarea
@@ -124,24 +108,24 @@ fn preview(typed: Str) -> Text {
   "{values.size.with_noun("timing", "timings")}, with a median of {figures.time(micros.median(values))}"
 }
 
-// Only the person changes `chosen`. A setup that starts while they type is just one more option.
-view SetupChoice(lab: List<ShownMachine>, chosen: Int, on.choose: Int) {
+// Only the person changes `selected`. A setup that starts while they type is just one more option.
+view SetupField(lab: List<ShownMachine>, selected: SetupId?, on.choose: SetupId?) {
   live offered = lab.flat_map(machine => machine.setups).sorted_by(setup => Int(setup.status))
 
   <label>
     "Setup"
-    <select value={chosen} on.change={on.choose(value)}>
-      <option value="0">"Select where you measured…"</option>
+    <select value={number_of(selected)} on.change={on.choose(setup_with(value))}>
+      <option value="{number_of(none)}">"Select where you measured…"</option>
       for setup in @offered {
         <option value="{setup.id}">"{setup.label} ({setup.status.name})"</option>
       }
     </select>
   </label>
-  if @offered.first_where(it => Int(it.id) == chosen) is some(selected) {
-    <p class="muted note">{selected.description}</p>
-    if selected.status is not :current {
+  if @offered.first_where(it => it.id == selected) is some(setup) {
+    <p class="muted note">{setup.description}</p>
+    if setup.status is not :current {
       <p class="alert warning">
-        "{selected.label} is no longer in use. Keep it only if that's where you measured."
+        "{setup.label} is no longer in use. Keep it only if that's where you measured."
       </p>
     }
   }
