@@ -1,11 +1,8 @@
-// Joining, signing in, and a user's own account.
+// Signing in, and a user's own account.
 import calls { Edit }
-import error
 import server/backend { Password, Session, Tx, User }
-import ../share/joining { anyone_may_join }
 import ../share/spelling
 import ./access
-import ./account_mail
 import ./state { database, State }
 
 pub type UserName = state.UserName
@@ -43,12 +40,10 @@ export mutation rename(edit db: State, edit tx: Tx, name: Edit<UserName>) -> Use
 
 export query is_keeper(user: User) -> Bool { access.is_keeper(user) }
 
-// The page calls this twice: the first call mails a code, and the second brings it. Without that, a
-// stranger could take someone's address, and be given their records by a keeper. The
-// function that's passed last runs in the transaction that adds the user. It can refuse them or
-// save rows.
+// A firm's timings are secret, so only a keeper's invitation makes an account. The page doesn't
+// call this, and it's only here to tell any other caller so.
 export mutation join(
-  edit session: Session,
+  edit _session: Session,
   name: UserName,
   email: Text,
   password: Password,
@@ -56,12 +51,9 @@ export mutation join(
 ) by anyone {
   safe to repeat
 
-  if not anyone_may_join { fail calls.forbidden("You need an invitation to join.") }
-  account_mail.check_can_send()
-  backend.sign_up_with_code(edit session, email, password, code, database, (draft, user) => {
-    if not is_free(draft.state, name) { fail error.bad_request("Choose another name.") }
-    draft.state.names.insert(user.id, name)
-  })
+  // These keep their names, or a call that sends them would get "isn't a known field" instead.
+  _ = (name, email, password, code)
+  fail calls.forbidden("You need an invitation to join.")
 }
 
 export mutation sign_in(edit session: Session, email: Text, password: Password) by anyone {

@@ -33,6 +33,9 @@ test "a visitor is only offered a sign-in, and a call to join is refused"
         and e.message == "You need an invitation to join."
     }
 
+    body = `{"name": "Cy", "email": "cy@example.com", "password": "a-password", "code": null}`
+    expect anonymous().post("/_calls/account/join", body).status() == 403
+
     scenarios.wait(1m)
     expect since.outgoing_calls("MAIL").is_empty() and listed(keeper) == ["Lab keeper", "Ann"]
     expect anonymous().send(Server.account.sign_in("cy@example.com", "a-password")) fails _

@@ -14,8 +14,8 @@ import ./roles
 import ./roles { Role }
 import ./state { database, State }
 
-// If the role went to whoever joined first, a stranger could take over a new server. If no keeper
-// can sign in, a new ADMIN_EMAIL adds another, who can then disable the old ones.
+// Nobody can invite the first keeper, so they come from the settings. If no keeper can sign in, a
+// new ADMIN_EMAIL adds another, who can then disable the old ones.
 pub fn add_first_keeper() {
   members.add_admin_from_env_with(
     "ADMIN_EMAIL",

@@ -37,7 +37,6 @@ pub fn add(edit router: backend.Router) {
   timings.add_routes(edit router)
   typical_times.add_routes(edit router)
   backend.add_sign_out(edit router, database)
-  router.background(() => account_mail.send_codes(database))
   router.background(() => account_mail.send_links(database))
 }
 
