@@ -3,6 +3,7 @@ import calls { Edit }
 import server/backend { Password, Session, Tx, User }
 import ../share/spelling
 import ./access
+import ./naming
 import ./state { database, State }
 
 pub type UserName = state.UserName
@@ -15,15 +16,9 @@ pub fn is_free(db: State, name: Str) -> Bool {
   not key.is_empty() and db.names.count_by(it => it.name, key) == 0
 }
 
-// An account may keep or respell its name, even if an earlier release let another have it too.
 pub fn give_name(edit db: State, user_id: Str, name: UserName) {
-  key = spelling.key_of(name)
-  if key.is_empty() {
-    fail calls.invalid("Enter a name that shows.", field: "name")
-  }
-
-  is_own = db.names.get(user_id) is some(own) and spelling.key_of(own) == key
-  if not is_own and not is_free(db, name) {
+  naming.check_shows(name)
+  if not naming.is_own(name, db.names.get(user_id)) and not is_free(db, name) {
     fail calls.invalid("Someone else has that name.", field: "name")
   }
 

@@ -7,6 +7,7 @@ import ../share/spelling
 import ../share/values { BuildId, Name, Note }
 import ./access
 import ./account
+import ./naming
 import ./state { Build, State }
 
 pub data Details { name: Name, note: Note }
@@ -94,22 +95,6 @@ export mutation update(
 }
 
 fn check_name(db: State, id: BuildId, name: Str) {
-  if spelling.key_of(name).is_empty() {
-    fail calls.invalid("Enter a name that shows.", field: "name")
-  }
-
-  holder = other_called(db, id, name) else return
-  fail calls.invalid("There's already a build called {holder.name}.", field: "name")
-}
-
-// A build may keep its name, even if an earlier release let another have it with other spacing.
-fn other_called(db: State, id: BuildId, name: Str) -> Build? {
-  if db.builds.find(it => it.spaced_name, unicode.name_key(name)) is some((holder_id, holder))
-      and holder_id != id {
-    return holder
-  }
-
-  key = spelling.key_of(name)
-  if db.builds.get(id) is some(own) and spelling.key_of(own.name) == key { return none }
-  db.builds.all_with_key(it => it.name, key).values().first()
+  holders = db.builds.all_with_key(it => it.name, spelling.key_of(name)).values()
+  naming.check_free("build", name, db.builds.get(id)?.name, holders.map(it => Text(it.name)))
 }

@@ -5,6 +5,7 @@ import server/backend { Staff, Tx, User }
 import ../share/spelling
 import ../share/values { Description, MachineId, Name }
 import ./access
+import ./naming
 import ./setups { ShownSetup }
 import ./state { Machine, State }
 
@@ -54,22 +55,6 @@ export mutation set_retired(keeper: Staff, edit db: State, id: MachineId, is_ret
 }
 
 fn check_name(db: State, id: MachineId, name: Str) {
-  if spelling.key_of(name).is_empty() {
-    fail calls.invalid("Enter a name that shows.", field: "name")
-  }
-
-  holder = other_called(db, id, name) else return
-  fail calls.invalid("There's already a machine called {holder.name}.", field: "name")
-}
-
-// A machine may keep its name, even if an earlier release let another have it with other spacing.
-fn other_called(db: State, id: MachineId, name: Str) -> Machine? {
-  if db.machines.find(it => it.spaced_name, unicode.name_key(name)) is some((holder_id, holder))
-      and holder_id != id {
-    return holder
-  }
-
-  key = spelling.key_of(name)
-  if db.machines.get(id) is some(own) and spelling.key_of(own.name) == key { return none }
-  db.machines.all_with_key(it => it.name, key).values().first()
+  holders = db.machines.all_with_key(it => it.name, spelling.key_of(name)).values()
+  naming.check_free("machine", name, db.machines.get(id)?.name, holders.map(it => Text(it.name)))
 }
