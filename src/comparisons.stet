@@ -1,8 +1,7 @@
 // What the log says about builds, once its timings are gathered into samples.
 import server/backend { User }
-import ../share/micros { Micros }
 import ../share/samples { Link, Sample }
-import ../share/values { BuildId, SetupId, TimingId }
+import ../share/values { BuildId, SetupId }
 import ./access
 import ./advice { Plan }
 import ./bridges { Bridge }
@@ -11,7 +10,8 @@ import ./chains
 import ./margins { Badge, Range }
 import ./other_setups { Other }
 import ./setups { ShownSetup }
-import ./state { State, Timing }
+import ./state { State }
+import ./gathering { all_samples }
 
 // `from` and `to` are the names of the link's builds. There's no range with too few timings.
 pub data Step {
@@ -34,59 +34,6 @@ pub data Comparison { from_id: BuildId, to_id: BuildId, from: Text, to: Text, ou
 
 const max_suggestions = 3
 const max_others = 5
-
-// The values of the timings that count for one build on one setup.
-pub spec fn counted(
-  log: [(TimingId, Timing)],
-  setup_id: SetupId,
-  build_id: BuildId,
-) -> List<Micros> {
-  log
-    .filter(
-      ((_, it)) => it.setup_id == setup_id and it.build_id == build_id and it.withdrawn_by is none
-    )
-    .map(((_, it)) => it.micros)
-}
-
-fn all_samples(db: State, user: User) -> List<Sample> {
-  // A sample has exactly the timings that count for its setup and build.
-  claim every sample in result {
-    sample.values == counted(db.saved_timings(), sample.setup_id, sample.build_id)
-  }
-
-  // No timing is left out unless it's withdrawn.
-  claim every (_, timing) in db.saved_timings() {
-    timing.withdrawn_by is not none or any sample in result {
-      sample.setup_id == timing.setup_id and sample.build_id == timing.build_id
-    }
-  }
-
-  spec log = db.saved_timings()
-  var grouped = Map<(SetupId, BuildId), List<Micros>>()
-  for at, id in access.timing_ids(db, user) {
-    invariant every setup_id: SetupId {
-      every build_id: BuildId {
-        (grouped.get((setup_id, build_id)) else []) == counted(log[..at], setup_id, build_id)
-      }
-    }
-
-    invariant every (_, it) in log[..at] {
-      it.withdrawn_by is not none or grouped.has((it.setup_id, it.build_id))
-    }
-
-    prove db.timing(id) is not none
-    timing = db.timings_for(user).get(id) else never
-    if timing.is_withdrawn() { continue }
-    grouped.get_or_insert((timing.setup_id, timing.build_id), []).push(timing.micros)
-  }
-
-  var found = List<Sample>()
-  for ids, values in grouped {
-    found.push(Sample { setup_id: ids.0, build_id: ids.1, values })
-  }
-
-  found
-}
 
 // What isn't chosen defaults to the newest two builds. This is none until there are two.
 export query compare(

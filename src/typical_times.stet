@@ -4,12 +4,12 @@ import fields
 import server/backend { User }
 import ../share/micros { Median, Micros }
 import ../share/samples { Sample }
-import ../share/values { BuildId, SetupId, TimingId }
+import ../share/values { BuildId }
 import ./access
 import ./builds { ShownBuild }
-import ./comparisons { counted }
 import ./setups { ShownSetup }
-import ./state { State, Timing }
+import ./state { State }
+import ./gathering { counted, samples_of }
 
 pub data Typical { setup: ShownSetup, median: Median, count: Int, fastest: Micros, slowest: Micros }
 
@@ -97,54 +97,4 @@ fn typical_of(db: State, user: User, sample: Sample) -> Typical {
     fastest: sample.fastest(),
     slowest: sample.slowest(),
   }
-}
-
-// The newest setup is first.
-fn samples_of(db: State, user: User, build_id: BuildId) -> List<Sample> {
-  claim every sample in result {
-    sample.values == counted(db.saved_timings(), sample.setup_id, build_id)
-  }
-
-  claim every (_, timing) in db.saved_timings() {
-    timing.build_id != build_id
-      or timing.withdrawn_by is not none
-      or any sample in result { sample.setup_id == timing.setup_id }
-  }
-
-  claim every i in 1..result.size { result[i - 1].setup_id > result[i].setup_id }
-
-  spec log = db.saved_timings().filter(((_, it)) => it.build_id == build_id)
-  var grouped = Map<SetupId, List<Micros>>()
-  for at, id in access.timings_of(db, user, build_id) {
-    invariant every setup_id: SetupId {
-      (grouped.get(setup_id) else []) == counted(log[..at], setup_id, build_id)
-    }
-
-    timing = db.timings_for(user).get(id) else never
-    if timing.is_withdrawn() { continue }
-    grouped.get_or_insert(timing.setup_id, []).push(timing.micros)
-  }
-
-  prove every setup_id: SetupId {
-    counted(log, setup_id, build_id) == counted(db.saved_timings(), setup_id, build_id)
-  } by {
-    own_timings_suffice(db.saved_timings(), setup_id, build_id)
-  }
-
-  prove every (_, it) in db.saved_timings() {
-    it.build_id != build_id or it.withdrawn_by is not none or grouped.has(it.setup_id)
-  }
-
-  setup_ids = grouped.keys().sorted().reversed()
-  prove every i in 1..setup_ids.size { setup_ids[i - 1] > setup_ids[i] }
-  setup_ids.map(setup_id => {
-    Sample { build_id, setup_id, values: grouped.get(setup_id) else never }
-  })
-}
-
-proof fn own_timings_suffice(log: [(TimingId, Timing)], setup_id: SetupId, build_id: BuildId) {
-  claim counted(log.filter(((_, it)) => it.build_id == build_id), setup_id, build_id)
-    == counted(log, setup_id, build_id)
-
-  if log.size > 0 { own_timings_suffice(log[..log.size - 1], setup_id, build_id) }
 }
