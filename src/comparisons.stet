@@ -1,36 +1,22 @@
-// What the log says about builds, once its timings are gathered into samples.
+// Compares two builds. answers.stet has the answer's types, and answer_spec.stet says what the
+// claims here ask of it.
 import server/backend { User }
 import ../share/samples { Link, Sample }
 import ../share/values { BuildId, SetupId }
 import ./access
 import ./advice { Plan }
-import ./bridges { Bridge }
-import ./chain_order { rests_on }
-import ./chains
-import ./margins { Badge, Range }
-import ./other_setups { Other }
-import ./setups { ShownSetup }
-import ./state { State }
-import ./gathering { all_samples }
-
-// `from` and `to` are the names of the link's builds. There's no range with too few timings.
-pub data Step {
-  link: Link,
-  setup: ShownSetup,
-  from: Text,
-  to: Text,
-  range: Range?,
-  others: List<OtherSetup>,
-  others_left_out: Int,
+import ./answer_spec {
+  advises, describes, is_called, is_earned, is_labeled, links_of, lists_others, spells_out,
+  would_bridge,
 }
-
-pub data OtherSetup { setup: ShownSetup, ratio: F64, range: Range?, disagrees: Bool }
-pub data Wanted { build: Text, count: Int }
-pub type Advice = not_needed | no_machine | measure(ShownSetup, List<Wanted>)
-pub data Verdict { badge: Badge, range: Range?, is_widened_by_rounding: Bool, advice: Advice }
-pub data Suggestion { builds: List<Text>, setup: ShownSetup, length: Int }
-pub type Outcome = chain(List<Step>, Verdict) | gap(List<Suggestion>)
-pub data Comparison { from_id: BuildId, to_id: BuildId, from: Text, to: Text, outcome: Outcome }
+import ./answers { Advice, Comparison, OtherSetup, Outcome, Step, Suggestion, Verdict, Wanted }
+import ./bridges { Bridge }
+import ./chains
+import ./gathering { all_samples }
+import ./margins
+import ./other_setups { Other }
+import ./setups
+import ./state { State }
 
 const max_suggestions = 3
 const max_others = 5
@@ -107,79 +93,7 @@ export query compare(
   Comparison { from_id, to_id, from, to, outcome }
 }
 
-spec fn links_of(outcome: Outcome) -> List<Link>? {
-  :chain(steps, _) = outcome else return none
-  steps.map(step => step.link)
-}
-
-spec fn is_called(db: State, id: BuildId, name: Str) -> Bool { db.builds.row(id)?.name == name }
-
-spec fn is_labeled(db: State, step: Step) -> Bool {
-  step.link.from.setup_id == step.setup.id
-    and step.link.to.setup_id == step.setup.id
-    and is_called(db, step.link.from.build_id, step.from)
-    and is_called(db, step.link.to.build_id, step.to)
-}
-
-spec fn lists_others(samples: [Sample], step: Step) -> Bool {
-  all = other_setups.of_link(samples, step.link)
-  step.others.size == min(all.size, 5)
-    and step.others.size + step.others_left_out == all.size
-    and every i, shown in step.others {
-      shown.setup.id == all[i].link.from.setup_id and shown.disagrees == all[i].disagrees
-    }
-}
-
-// Whether it's the chain's own badge, and says no more than the timings and the range allow.
-spec fn is_earned(chain: [Link], verdict: Verdict) -> Bool {
-  verdict.badge == margins.badge(margins.estimate(chain))
-    and (verdict.badge is :too_few) == not rests_on(chain, 5)
-    and (verdict.badge is :too_few) == (verdict.range is none)
-    and (if verdict.badge is :faster { verdict.range is some(range) and range.high < 1.0 })
-    and (if verdict.badge is :slower { verdict.range is some(range) and range.low > 1.0 })
-}
-
-// Whether it's the cheapest plan, if the badge calls for one and there's a setup to measure on.
-spec fn advises(
-  db: State,
-  user: User,
-  samples: [Sample],
-  given: Advice,
-  a: BuildId,
-  b: BuildId,
-) -> Bool {
-  goal = advice.goal_for(samples, a, b) else return given is :not_needed
-  plan = advice.cheapest(samples, setups.in_use(db, user), a, b, goal)
-    else return given is :no_machine and every id: SetupId { not setups.can_measure_on(db, id) }
-
-  setups.can_measure_on(db, plan.setup_id) and spells_out(db, given, plan)
-}
-
-spec fn spells_out(db: State, given: Advice, plan: Plan) -> Bool {
-  :measure(setup, wanted) = given else return false
-  setup.id == plan.setup_id and wanted.size == plan.needs.size and every i, need in plan.needs {
-    is_called(db, need.build_id, wanted[i].build) and wanted[i].count == need.count
-  }
-}
-
-spec fn would_bridge(
-  db: State,
-  samples: [Sample],
-  suggestion: Suggestion,
-  a: BuildId,
-  b: BuildId,
-) -> Bool {
-  any bridge: Bridge {
-    bridges.spans(samples, bridge, a, b) and describes(db, suggestion, bridge)
-  }
-}
-
-spec fn describes(db: State, suggestion: Suggestion, bridge: Bridge) -> Bool {
-  suggestion.setup.id == bridge.setup_id
-    and suggestion.length == bridge.length
-    and suggestion.builds.size == bridge.builds.size
-    and every i, id in bridge.builds { is_called(db, id, suggestion.builds[i]) }
-}
+// ## Filling in the answer
 
 fn name_of(db: State, user: User, id: BuildId) -> Text { access.build(db, user, id).name }
 

@@ -4,7 +4,8 @@ import random
 import server/scenarios { TestClient, kill, start }
 import ../share/micros { Micros }
 import ../share/values { BuildId, MachineId, SetupId, TimingId }
-import ./comparisons { Comparison, Step, Verdict }
+import ./answers { Comparison, Step, Verdict }
+import ./comparisons
 import ./lab {
   add_build, add_machine, latest_setup, replace_setup, restoring, signed_in, withdrawing,
 }

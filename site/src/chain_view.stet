@@ -1,6 +1,6 @@
 // A comparison's answer, the chain that it came from, and the timings behind each link.
 import ../../share/samples { chain_ratio }
-import ../../src/comparisons { Advice, Comparison, Step, Verdict }
+import ../../src/answers { Advice, Comparison, Step, Verdict }
 import ../../src/margins { Badge }
 import ./dot_plot { DotPlot }
 import ./figures

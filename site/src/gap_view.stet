@@ -1,5 +1,5 @@
 // What's shown in place of an answer when no chain joins two builds.
-import ../../src/comparisons { Comparison, Suggestion }
+import ../../src/answers { Comparison, Suggestion }
 import ./record_link { RecordLink }
 
 pub view Gap(pair: Comparison, suggestions: List<Suggestion>) {

@@ -1,5 +1,5 @@
 // A button that leads to the form with a build and a setup selected, and then back to a comparison.
-import ../../src/comparisons { Comparison }
+import ../../src/answers { Comparison }
 import ../../src/setups { ShownSetup }
 
 pub view RecordLink(pair: Comparison, build: Str, setup: ShownSetup, is_primary: Bool) {
