@@ -42,7 +42,8 @@ pub fn Link.ratio(self) -> F64 { F64(@to.median()) / F64(@from.median()) }
 // How many timings are behind the thinner of the two medians.
 pub fn Link.support(self) -> Int { min(@from.values.size, @to.values.size) }
 
-// The last build's time, as a multiple of the first's.
+// The last build's time, as a multiple of the first's. The page shows this for any chain, even one
+// with too few timings for src/margins.stet, which works out the same ratio for a range.
 pub fn chain_ratio(chain: [Link]) -> F64 {
   var product = 1.0
   for link in chain { product *= link.ratio() }

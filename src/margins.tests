@@ -1,6 +1,5 @@
 import random
-import ../share/micros { Micros }
-import ../share/samples { sample_of }
+import ../share/samples { chain_ratio, sample_of }
 
 fn link_of(from: [Micros], to: [Micros]) -> Link {
   Link { from: sample_of(1, 1, from), to: sample_of(2, 1, to) }
@@ -98,6 +97,13 @@ test "no range is narrower than its timings' rounding allows" (links: List<(Roun
   for (from, to) in links.first_items(4) { least = least.hypot(from.doubt()).hypot(to.doubt()) }
   range = (estimate(chain) else never).range()
   expect (range.high / range.low).sqrt() - 1.0 >= least - 1e-12
+}
+
+test "a range is around just the ratio that the page shows" (links: List<(Rounded, Rounded)>) {
+  chain = links.first_items(4).map(((from, to)) => link_of(from.values(), to.values()))
+  found = estimate(chain) else never
+  expect found.forward.ratio == chain_ratio(chain)
+  expect found.backward.ratio == chain_ratio(turned(chain))
 }
 
 test "a 5% slowdown is never no change in whole numbers of 5 to 15 µs" (seed: u32) {
