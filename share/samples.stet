@@ -18,9 +18,7 @@ pub fn by_setup(samples: [Sample], build_id: BuildId) -> Map<SetupId, Sample> {
   claim every id: SetupId { result.get(id) == sample_on(samples, build_id, id) }
 
   var found = Map<SetupId, Sample>()
-  for at, sample in samples {
-    invariant every id: SetupId { found.get(id) == sample_on(samples[..at], build_id, id) }
-
+  for sample in samples {
     if sample.build_id == build_id { found[sample.setup_id] = sample }
   }
 

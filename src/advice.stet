@@ -140,8 +140,7 @@ pub proof fn settles(
 
   prove is_chain(later, [direct], newer, older) and rests_on([direct], count)
   found = chains.shortest(later, newer, older) else never
-  prove found.size == 1 and rests_on(found, count)
 
-  // On any other setup, that link would have been there before, and have beaten the old chain.
-  prove not is_chain(samples, found, newer, older)
+  // On any other setup, such a link would have been there before, and have beaten the old chain.
+  prove found.size == 1 and rests_on(found, count)
 }

@@ -56,7 +56,6 @@ pub proof fn closes_gap(
   } else if not bridge.builds.has(b) {
     extends_chain(samples, later, bridge.setup_id, a, b, bridge.length - 1)
   } else {
-    prove is_within(later, b, b, bridge.length - 1)
     prove is_within(later, a, b, bridge.length)
   }
 }

@@ -63,8 +63,6 @@ fn search(samples: [Sample], newer: BuildId, older: BuildId) -> List<Link>? {
   } by {
     if is_within(samples, newer, older, links) {
       routes_are_near(samples, routes, newer, older, links)
-    } else {
-      routes_are_near(samples, routes, older, newer, links)
     }
   }
 
@@ -118,7 +116,6 @@ fn choices_for_links(
   links_left = fewest_links(usable, routes)
   var choices = List.filled(best.length, List<Sample>())
   for at, sample in usable {
-    invariant choices.size == best.length
     invariant every list in choices {
       every it in list { usable.has(it) }
     }

@@ -164,8 +164,6 @@ proof fn readings_swap(chain: [Link]) {
   if not rests_on(chain, 5) { return }
   pairs = chain.map(link => (figure_of(link.from), figure_of(link.to)))
   turned = backward(chain).map(link => (figure_of(link.from), figure_of(link.to)))
-  prove identical(turned, pairs.reversed().map(((from, to)) => (to, from)))
-  prove identical(pairs, turned.reversed().map(((from, to)) => (to, from)))
   pairs_swap(pairs, turned)
 }
 

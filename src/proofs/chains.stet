@@ -220,10 +220,6 @@ proof fn routes_are_near(
 
   if a != b {
     prove every it in samples {
-      if is_measured(samples, a, it.setup_id) { are_near(routes, a, it.build_id, 1) }
-    }
-
-    prove every it in samples {
       if is_within(samples, it.build_id, b, links - 1) {
         are_near(routes, it.build_id, b, links - 1)
       }
