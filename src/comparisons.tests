@@ -26,6 +26,27 @@ fn stocked_lab() -> TestClient {
   keeper
 }
 
+test "README.md's example gives the answer that it shows" with test_tabs {
+  play(() => {
+    tab = signed_in("keeper").open_tab("/")
+    tab.click("Machines")
+    tab.click("Add a machine")
+    tab.type("Name", "osprey")
+    tab.type("How is it set up?", "Kernel 6.1, turbo off")
+    tab.click("Add machine")
+    tab.click("Record")
+    tab.type("Build", "v1")
+    tab.type("Setup", "osprey #1 (current)")
+    save_timings(tab, "12.4 12.6 12.5 12.7 12.3")
+    tab.type("Build", "v2")
+    save_timings(tab, "11.2 11.4 11.3 11.1 11.5")
+    tab.click("Compare")
+    expect said(tab)
+      == ["Faster", "v2 takes 9.6% less time than v1", "Likely between ×0.876 and ×0.933"]
+    expect tab.texts(css(".median")) == ["12.5 µs", "11.3 µs"]
+  })
+}
+
 test "a median takes in every timing on its setup, but not one that's withdrawn" {
   play(() => {
     keeper = stocked_lab()
